@@ -1,0 +1,107 @@
+// Everything that's true of one season's glacier, whether or not the surveyor knows it.
+import math { tau }
+import random { Rng }
+import ./crevasses { CrackedIce }
+import ./day
+import ./flow { Flow }
+import ./grid { Grid, Spot, grid_of }
+import ./snow { Depth, Snow }
+import ./valley { Terrain, Valley }
+
+// Each instrument stands somewhere between its two columns.
+pub table Instrument | title: Str        | first_column: Int | last_column: Int {
+  weather_station    | "weather station" | 1                 | 7
+  radar              | "radar"           | 11                | 19
+  seismometer        | "seismometer"     | 23                | 28
+  calving_camera     | "calving camera"  | 32                | 36
+}
+
+pub data Site { instrument: Instrument, spot: Spot }
+
+pub data Glacier {
+  terrain: Grid<Terrain>,
+  ice: CrackedIce,
+  snow_depth: Grid<Depth>,
+  hut: Spot,
+  sites: List<Site>,
+}
+
+// A site is far enough from the hut to need a survey, and near enough for a day trip.
+const nearest_site = 11
+const longest_route = (day.dusk - day.dawn - day.service_time) / (2 * day.step_time)
+
+// The same seed always gives the same glacier.
+pub fn Glacier.new(seed: u32) -> Glacier {
+  var rng = random.new(seed)
+  loop {
+    if try_glacier(edit rng) is some(glacier) { return glacier }
+  }
+}
+
+pub fn Glacier.snow(self, spot: Spot) -> Snow {
+  Snow { depth: @snow_depth.at(spot), is_bridge: @ice.crevasses.has(spot) }
+}
+
+// The hut stands on the only rock that isn't too steep for a sledge.
+pub fn Glacier.is_walkable(self, spot: Spot) -> Bool { @terrain.at(spot) is :ice or spot == @hut }
+
+// Returns none if the crevasses leave no fair place for one of the instruments.
+fn try_glacier(edit rng: Rng) -> Glacier? {
+  land = Valley.new(edit rng)
+  var glacier = Glacier {
+    terrain: land.terrain,
+    ice: CrackedIce.new(Flow.new(land), edit rng),
+    snow_depth: snowfall(edit rng),
+    hut: try hut_spot(land.terrain, edit rng),
+    sites: [],
+  }
+
+  in_reach = glacier.safely_reached(longest_route)
+  for instrument in Instrument.all {
+    choices = in_reach.filter(spot => glacier.suits(instrument, spot))
+    glacier.sites.push(Site { instrument, spot: try rng.choice(choices) })
+  }
+
+  glacier
+}
+
+// The wind lays the snow in long drifts, which take no notice of the crevasses under them.
+fn snowfall(edit rng: Rng) -> Grid<Depth> {
+  (wind, phase) = (tau * rng.float(), tau * rng.float())
+  grid_of(spot => {
+    drift = (0.8 * (F64(spot.x) * wind.cos() + F64(spot.y) * wind.sin()) + phase).sin()
+    mean = (54.0 + 24.0 * drift).to_int() else panic("a sine is finite")
+    Depth(mean + rng.between(-18, 18))
+  })
+}
+
+// A ledge on the south wall, about halfway down the valley.
+fn hut_spot(terrain: Grid<Terrain>, edit rng: Rng) -> Spot? {
+  x = rng.between(14, 22)
+  edge = try grid.spots.last_where(spot => spot.x == x and terrain.at(spot) is :ice)
+  edge.next(:south)
+}
+
+fn Glacier.suits(self, instrument: Instrument, spot: Spot) -> Bool {
+  instrument.first_column <= spot.x <= instrument.last_column
+    and spot.steps_to(@hut) >= nearest_site
+    and not @snow(spot).is_bridge
+    and spot.neighbors().all(other => @terrain.at(other) is not :rock)
+}
+
+// The squares within this many steps of the hut, on snow that holds all day.
+fn Glacier.safely_reached(self, steps: Int) -> List<Spot> {
+  var reached = Set.of([@hut]), frontier: List<Spot> = [@hut]
+  for _ in 0..steps {
+    beyond = frontier.flat_map(spot => spot.neighbors())
+    frontier.clear()
+    for spot in beyond {
+      if not reached.has(spot) and @is_walkable(spot) and @snow(spot).holds(day.dusk) {
+        reached.add(spot)
+        frontier.push(spot)
+      }
+    }
+  }
+
+  reached.keys()
+}
