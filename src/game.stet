@@ -1,0 +1,175 @@
+// One season's rules. The glacier is private to this module, so the screen can show only what the
+// surveyor has found out.
+import ./day { Time }
+import ./glacier { Glacier, Instrument, Site }
+import ./grid { Direction, Spot }
+import ./snow { Snow }
+import ./valley { Terrain }
+
+pub const last_day = 7
+
+// The rope is worn out by this many falls.
+pub const max_falls = 2
+
+pub type Ending = home_safe | rope_worn_out | stranded | out_of_days
+
+// What came of an action.
+pub type Event = walked | fell(Snow) | probed(Snow) | serviced(Instrument) | slept | bivouacked
+
+// Why an action wasn't taken. A refused action changes nothing, and takes no time.
+pub type Refusal =
+  | season_over
+  | too_dark
+  | not_ice
+  | open_crevasse
+  | too_thin(Snow)
+  | already_probed(Snow)
+  | nothing_to_service
+
+pub type Game {
+  glacier: Glacier,
+  pub readonly position: Spot,
+  pub readonly today: Int = 1,
+  pub readonly time: Time = day.dawn,
+  pub readonly probed: Map<Spot, Snow> = Map(),
+  pub readonly tracks: Set<Spot> = Set(),
+  // The bridges that the surveyor has fallen through.
+  pub readonly holes: Set<Spot> = Set(),
+  pub readonly serviced: Set<Instrument> = Set(),
+  pub readonly has_bivouac: Bool = true,
+  pub readonly ending: Ending? = none,
+}
+  // Every probe reading on the map is still true.
+  claim every spot, reading in @probed { is_true_snow(@glacier, spot, reading) }
+
+spec fn is_true_snow(truth: Glacier, spot: Spot, reading: Snow) -> Bool {
+  reading.depth == truth.snow_depth.at(spot) and reading.is_bridge == truth.ice.crevasses.has(spot)
+}
+
+spec fn is_thin_bridge(truth: Glacier, spot: Spot, time: Time) -> Bool {
+  truth.ice.crevasses.has(spot) and truth.snow_depth.at(spot) < snow.depth_needed(time)
+}
+
+pub fn Game.new(take truth: Glacier) -> Game { Game { position: truth.hut, glacier: truth } }
+
+pub fn Game.terrain(self, spot: Spot) -> Terrain { @glacier.terrain.at(spot) }
+
+pub fn Game.hut(self) -> Spot { @glacier.hut }
+
+pub fn Game.sites(self) -> [Site] { @glacier.sites }
+
+pub fn Game.site_at(self, spot: Spot) -> Site? {
+  @glacier.sites.first_where(site => site.spot == spot)
+}
+
+pub fn Game.is_at_hut(self) -> Bool { @position == @glacier.hut }
+
+pub fn Game.is_work_done(self) -> Bool {
+  @glacier.sites.all(site => @serviced.has(site.instrument))
+}
+
+// What lay under the snow.
+pub fn Game.revealed(self) -> read Glacier? {
+  claim (result is none) == (@ending is none)
+
+  if @ending is none { return none }
+  @glacier
+}
+
+// A bridge is judged by the time at which the step begins, which is the time that the player sees.
+pub fn Game.walk(edit self, direction: Direction) -> Event {
+  spec ahead = (old @position).next(direction)
+  claim if fails { identical(self, old self) }
+  claim if succeeds {
+    ahead is some(spot) and (result is :fell(_)) == is_thin_bridge(@glacier, spot, old @time)
+  }
+
+  claim if succeeds and result is not :fell(_) { @position == ahead and @holes == old @holes }
+
+  // Nobody falls through a square that they took the time to probe.
+  claim if succeeds and ahead is some(spot) and (old @probed).has(spot) { result is :walked }
+
+  arrival = @time_after(day.step_time)
+  target = @position.next(direction) else fail Refusal.not_ice
+  if not @glacier.is_walkable(target) { fail Refusal.not_ice }
+  if @holes.has(target) { fail Refusal.open_crevasse }
+  if @probed.get(target) is some(known) and not known.holds(@time) { fail Refusal.too_thin(known) }
+  if not @glacier.snow(target).holds(@time) { return @fall_into(target) }
+
+  @time = arrival
+  @position = target
+  @tracks.add(target)
+  if @is_at_hut() and @is_work_done() { @ending = :home_safe }
+  :walked
+}
+
+// The surveyor climbs out on the side that they came from, even if that takes until dark.
+fn Game.fall_into(edit self, spot: Spot) -> Event {
+  @holes.add(spot)
+  @time = min(@time + day.climb_time, day.dusk)
+  if @holes.size >= max_falls { @ending = :rope_worn_out }
+  :fell(@glacier.snow(spot))
+}
+
+pub fn Game.probe(edit self, direction: Direction) -> Event {
+  spec ahead = (old @position).next(direction)
+  claim if fails { identical(self, old self) }
+  claim if succeeds {
+    ahead is some(spot)
+      and result is :probed(reading)
+      and is_true_snow(@glacier, spot, reading)
+      and @probed.get(spot) == reading
+  }
+
+  // Any new square of ice can be probed while there's light for it.
+  claim succeeds
+    == (ahead is some(spot)
+      and @glacier.terrain.at(spot) is :ice
+      and not (old @probed).has(spot)
+      and @ending is none
+      and old @time + day.probe_time <= day.dusk)
+
+  finish = @time_after(day.probe_time)
+  target = @position.next(direction) else fail Refusal.not_ice
+  if @terrain(target) is not :ice { fail Refusal.not_ice }
+  if @probed.get(target) is some(known) { fail Refusal.already_probed(known) }
+
+  found = @glacier.snow(target)
+  @time = finish
+  @probed[target] = found
+  :probed(found)
+}
+
+pub fn Game.service(edit self) -> Event {
+  claim if fails { identical(self, old self) }
+
+  site = @site_at(@position) else fail Refusal.nothing_to_service
+  if @serviced.has(site.instrument) { fail Refusal.nothing_to_service }
+  @time = @time_after(day.service_time)
+  @serviced.add(site.instrument)
+  :serviced(site.instrument)
+}
+
+// How the season would end if the surveyor stopped for the night here, or none if it would go on.
+pub fn Game.ending_tonight(self) -> Ending? {
+  if @today == last_day { return :out_of_days }
+  if @is_at_hut() or @has_bivouac { none } else { :stranded }
+}
+
+pub fn Game.sleep(edit self) -> Event {
+  if @ending is not none { fail Refusal.season_over }
+  @ending = @ending_tonight()
+  if @ending is not none { return :slept }
+
+  @today += 1
+  @time = day.dawn
+  if @is_at_hut() { return :slept }
+  @has_bivouac = false
+  :bivouacked
+}
+
+// When a job would finish, if there's still the season and the daylight for it.
+fn Game.time_after(self, minutes: Size) -> Time {
+  if @ending is not none { fail Refusal.season_over }
+  Time.of(@time + minutes) else fail Refusal.too_dark
+}

@@ -1,0 +1,91 @@
+import ./samples { channel, column }
+
+fn Game.march(edit self, direction: Direction, steps: Int) {
+  for _ in 0..steps { expect @walk(direction) is :walked }
+}
+
+// Paces south and back until this time.
+fn Game.wait_until(edit self, time: Time) {
+  while @time < time {
+    _ = @walk(if @position.y == 8 { :south } else { :north })
+  }
+}
+
+// The surveyor stands just west of the crevasse, at 06:30.
+fn at_the_crevasse(depth: snow.Depth) -> Game {
+  var game = Game.new(channel(depth))
+  game.march(:east, 3)
+  game
+}
+
+test "a probe is slow, and reports the snow and what's under it" {
+  var game = at_the_crevasse(55)
+  expect game.probe(:east) == :probed(Snow { depth: 55, is_bridge: true })
+  expect game.probe(:west) == :probed(Snow { depth: 55, is_bridge: false })
+  expect game.probe(:east) fails :already_probed(_)
+  expect game.probe(:north) fails :not_ice
+  expect day.clock(game.time) == "08:00" and game.position == column(3)
+}
+
+test "the morning's route can give way on the afternoon's return" {
+  var game = at_the_crevasse(45)
+  game.march(:east, 2)
+  game.wait_until(day.noon)
+  expect game.walk(:west) == :fell(Snow { depth: 45, is_bridge: true })
+  expect game.position.x == 5 and day.clock(game.time) == "14:00" and game.ending is none
+  expect game.walk(:west) fails :open_crevasse
+}
+
+test "a probed bridge is refused once it's too soft, and holds again after the night" {
+  var game = at_the_crevasse(45)
+  _ = game.probe(:east)
+  game.wait_until(day.noon + 15)
+  expect game.walk(:east) fails :too_thin(_)
+  expect game.sleep() is :bivouacked
+  game.march(:east, 1)
+}
+
+test "the second fall ends the season, and reveals the glacier" {
+  var game = at_the_crevasse(39)
+  expect game.walk(:east) is :fell(_) and game.revealed() is none
+  game.march(:south, 1)
+  expect game.walk(:east) is :fell(_)
+  expect game.ending == :rope_worn_out and game.revealed() is not none
+  expect game.walk(:west) fails :season_over
+  expect game.sleep() fails :season_over
+}
+
+test "the season is won by servicing everything and getting home" {
+  var game = at_the_crevasse(80)
+  expect game.service() fails :nothing_to_service
+  game.march(:east, 3)
+  expect game.service() == :serviced(:radar)
+  expect game.service() fails :nothing_to_service
+  game.march(:west, 5)
+  expect game.ending is none
+  game.march(:west, 1)
+  expect game.ending == :home_safe
+}
+
+test "nothing can be done after dusk, and a late fall takes until dark" {
+  var game = at_the_crevasse(45)
+  game.wait_until(day.dusk - 10)
+  expect game.probe(:east) fails :too_dark
+  expect game.walk(:east) is :fell(_) and game.time == day.dusk
+  expect game.walk(:west) fails :too_dark
+}
+
+test "there's fuel for only one night away from the hut" {
+  var game = at_the_crevasse(45)
+  expect game.sleep() is :bivouacked and game.today == 2 and game.ending is none
+  _ = game.sleep()
+  expect game.ending == :stranded
+}
+
+test "the season ends with its last day" {
+  var game = Game.new(channel(45))
+  for _ in 1..last_day { _ = game.sleep() }
+  expect game.today == last_day and game.ending is none and game.has_bivouac
+  _ = game.sleep()
+  expect game.ending == :out_of_days
+}
