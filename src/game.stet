@@ -4,6 +4,7 @@ import ./day { Time }
 import ./glacier { Glacier, Instrument, Site }
 import ./grid { Direction, Spot }
 import ./snow { Snow }
+import ./stakes { Stakes }
 import ./valley { Terrain }
 
 pub const last_day = 7
@@ -11,10 +12,22 @@ pub const last_day = 7
 // The rope is worn out by this many falls.
 pub const max_falls = 2
 
+// The surveyor can ski this many squares from the sledge, safe on the rope, to tend the stakes.
+pub const rope_length = 11
+pub const stake_spacing = 2
+
 pub type Ending = home_safe | rope_worn_out | stranded | out_of_days
 
 // What came of an action.
-pub type Event = walked | fell(Snow) | probed(Snow) | serviced(Instrument) | slept | bivouacked
+pub type Event =
+  | walked
+  | fell(Snow)
+  | probed(Snow)
+  | planted(Size)
+  | gathered(Size)
+  | serviced(Instrument)
+  | slept
+  | bivouacked
 
 // Why an action wasn't taken. A refused action changes nothing, and takes no time.
 pub type Refusal =
@@ -24,6 +37,9 @@ pub type Refusal =
   | open_crevasse
   | too_thin(Snow)
   | already_probed(Snow)
+  | no_stakes
+  | nowhere_to_plant
+  | nothing_to_gather
   | nothing_to_service
 
 pub type Game {
@@ -35,12 +51,15 @@ pub type Game {
   pub readonly tracks: Set<Spot> = Set(),
   // The bridges that the surveyor has fallen through.
   pub readonly holes: Set<Spot> = Set(),
+  pub readonly stakes: Stakes = Stakes.new(),
   pub readonly serviced: Set<Instrument> = Set(),
   pub readonly has_bivouac: Bool = true,
   pub readonly ending: Ending? = none,
 }
   // Every probe reading on the map is still true.
   claim every spot, reading in @probed { is_true_snow(@glacier, spot, reading) }
+  // The stakes report the very flow that the crevasses were opened by.
+  claim every spot, drift in @stakes.readings { @glacier.ice.flow.drift.at(spot) == drift }
 
 spec fn is_true_snow(truth: Glacier, spot: Spot, reading: Snow) -> Bool {
   reading.depth == truth.snow_depth.at(spot) and reading.is_bridge == truth.ice.crevasses.has(spot)
@@ -140,6 +159,54 @@ pub fn Game.probe(edit self, direction: Direction) -> Event {
   :probed(found)
 }
 
+// Where a row planted this way would put its stakes. It ends at the edge of the ice, at the end of
+// the rope, or with the last stake.
+pub fn Game.row(self, direction: Direction) -> List<Spot> {
+  var spots = List<Spot>()
+  for distance in 1..=rope_length {
+    spot = @position.offset(direction.dx * distance, direction.dy * distance) else break
+    if @terrain(spot) is not :ice or spots.size == @stakes.carried { break }
+    if distance % stake_spacing == 1 and @stakes.is_needed_at(spot) { spots.push(spot) }
+  }
+
+  spots
+}
+
+pub fn Game.plant(edit self, direction: Direction) -> Event {
+  claim if fails { identical(self, old self) }
+
+  // A stake says nothing on the day that it's planted.
+  claim @stakes.readings == old @stakes.readings
+
+  spots = @row(direction)
+  finish = @time_after(spots.size * day.stake_time)
+  if @stakes.carried == 0 { fail Refusal.no_stakes }
+  if spots.is_empty() { fail Refusal.nowhere_to_plant }
+
+  @time = finish
+  for spot in spots { @stakes.plant(spot) }
+  :planted(spots.size)
+}
+
+// The stakes within the rope's reach that have been read. Today's stay, to be read tomorrow.
+pub fn Game.gatherable(self) -> List<Spot> {
+  @stakes.planted.keys().filter(spot => {
+    @stakes.readings.has(spot) and spot.steps_to(@position) <= rope_length
+  })
+}
+
+pub fn Game.gather(edit self) -> Event {
+  claim if fails { identical(self, old self) }
+
+  spots = @gatherable()
+  finish = @time_after(spots.size * day.stake_time)
+  if spots.is_empty() { fail Refusal.nothing_to_gather }
+
+  @time = finish
+  for spot in spots { @stakes.pull_up(spot) }
+  :gathered(spots.size)
+}
+
 pub fn Game.service(edit self) -> Event {
   claim if fails { identical(self, old self) }
 
@@ -156,13 +223,19 @@ pub fn Game.ending_tonight(self) -> Ending? {
   if @is_at_hut() or @has_bivouac { none } else { :stranded }
 }
 
+// The stakes are sighted at dawn, from wherever the surveyor spent the night.
 pub fn Game.sleep(edit self) -> Event {
+  claim if @ending is none {
+    every spot in @stakes.planted { @stakes.readings.has(spot) }
+  }
+
   if @ending is not none { fail Refusal.season_over }
   @ending = @ending_tonight()
   if @ending is not none { return :slept }
 
   @today += 1
   @time = day.dawn
+  @stakes.measure(@glacier.ice.flow)
   if @is_at_hut() { return :slept }
   @has_bivouac = false
   :bivouacked

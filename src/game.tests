@@ -89,3 +89,41 @@ test "the season ends with its last day" {
   _ = game.sleep()
   expect game.ending == :out_of_days
 }
+
+test "a row of stakes is read the next morning, and not before" {
+  var game = Game.new(channel(45))
+  expect game.plant(:east) == :planted(6) and day.clock(game.time) == "06:30"
+  expect game.stakes.planted.keys().map(spot => spot.x) == [1, 3, 5, 7, 9, 11]
+  expect game.stakes.readings.is_empty()
+  expect game.gather() fails :nothing_to_gather
+
+  _ = game.sleep()
+  expect game.stakes.readings.map((_, drift) => drift.east) == [1000, 1000, 1080, 1080, 1080, 1080]
+}
+
+test "a row stops at rock, and leaves out squares that are already measured" {
+  var game = at_the_crevasse(45)
+  expect game.plant(:north) fails :nowhere_to_plant
+  expect game.plant(:south) == :planted(1)
+  expect game.plant(:south) fails :nowhere_to_plant
+  _ = game.sleep()
+  expect game.gather() == :gathered(1)
+  expect game.plant(:south) fails :nowhere_to_plant
+}
+
+test "the stakes run out, and only those within the rope's reach can be recovered" {
+  var game = Game.new(channel(80))
+  expect game.plant(:east) == :planted(6)
+  game.march(:east, 1)
+  expect game.plant(:east) == :planted(6)
+  expect game.plant(:south) == :planted(1)
+  game.march(:east, 15)
+  expect game.plant(:east) == :planted(5)
+  expect game.plant(:south) fails :no_stakes
+
+  // From column 16, the rope reaches back to column 5.
+  _ = game.sleep()
+  expect game.gather() == :gathered(13) and game.stakes.carried == 13
+  expect game.stakes.planted.all(spot => spot.x < 5) and game.stakes.readings.size == 18
+  expect game.plant(:south) == :planted(1)
+}

@@ -1,0 +1,47 @@
+// The surveyor's stakes, and what they've measured.
+import ./flow { Drift, Flow }
+import ./grid { Spot }
+
+pub const stake_count = 18
+
+pub type Stakes {
+  pub readonly carried: Size = stake_count,
+  pub readonly planted: Set<Spot> = Set(),
+  // A reading is kept after its stake is pulled up. The flow is steady, so it stays true.
+  pub readonly readings: Map<Spot, Drift> = Map(),
+}
+  // Every stake is either on the sledge or in the ice.
+  claim @carried + @planted.size == stake_count
+
+pub fn Stakes.new() -> Stakes { Stakes {} }
+
+// Whether a stake here would measure anything new.
+pub fn Stakes.is_needed_at(self, spot: Spot) -> Bool {
+  not @planted.has(spot) and not @readings.has(spot)
+}
+
+pub fn Stakes.plant(edit self, spot: Spot) {
+  require @carried > 0 and not @planted.has(spot)
+
+  @carried -= 1
+  @planted.add(spot)
+}
+
+pub fn Stakes.pull_up(edit self, spot: Spot) {
+  require @planted.has(spot)
+
+  @carried += 1
+  _ = @planted.swap_remove(spot)
+}
+
+// Records how far each standing stake has moved in a day.
+pub fn Stakes.measure(edit self, ice: Flow) {
+  claim every spot in @planted { @readings.get(spot) == ice.drift.at(spot) }
+  claim every spot: Spot {
+    @planted.has(spot) or @readings.get(spot) == (old @readings).get(spot)
+  }
+
+  for spot in @planted {
+    @readings[spot] = ice.drift.at(spot) else panic("a stake is off the ice")
+  }
+}
