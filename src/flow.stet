@@ -15,6 +15,11 @@ pub fn Flow.stretch(self, spot: Spot, axis: Axis) -> Int? {
   if @drift.at(spot) is none { return none }
   behind = try @drift.at(try spot.offset(-axis.dx, -axis.dy))
   ahead = try @drift.at(try spot.offset(axis.dx, axis.dy))
+  stretch_between(behind, ahead, axis)
+}
+
+// The stretch between two points that are two squares apart along `axis`.
+pub fn stretch_between(behind: Drift, ahead: Drift, axis: Axis) -> Int {
   east = Int(ahead.east) - behind.east
   south = Int(ahead.south) - behind.south
   match axis {
