@@ -4,7 +4,7 @@ import ./day { Time }
 import ./glacier { Glacier, Instrument, Site }
 import ./grid { Direction, Spot }
 import ./snow { Snow }
-import ./stakes { Stakes }
+import ./stakes { Row, Stakes }
 import ./valley { Terrain }
 
 pub const last_day = 7
@@ -13,8 +13,7 @@ pub const last_day = 7
 pub const max_falls = 2
 
 // The surveyor can ski this many squares from the sledge, safe on the rope, to tend the stakes.
-pub const rope_length = 11
-pub const stake_spacing = 2
+pub const rope_length = 10
 
 pub type Ending = home_safe | rope_worn_out | stranded | out_of_days
 
@@ -159,26 +158,28 @@ pub fn Game.probe(edit self, direction: Direction) -> Event {
   :probed(found)
 }
 
-// Where a row planted this way would put its stakes. It ends at the edge of the ice, at the end of
-// the rope, or with the last stake.
-pub fn Game.row(self, direction: Direction) -> List<Spot> {
-  var spots = List<Spot>()
-  for distance in 1..=rope_length {
-    spot = @position.offset(direction.dx * distance, direction.dy * distance) else break
-    if @terrain(spot) is not :ice or spots.size == @stakes.carried { break }
-    if distance % stake_spacing == 1 and @stakes.is_needed_at(spot) { spots.push(spot) }
-  }
+pub fn Game.is_in_reach(self, spot: Spot) -> Bool {
+  (dx, dy) = (spot.x - @position.x, spot.y - @position.y)
+  dx * dx + dy * dy <= rope_length * rope_length
+}
 
+// The squares of this row that would get a stake.
+pub fn Game.plantable(self, row: Row) -> List<Spot> {
+  var spots = row.spots().filter(spot => {
+    @terrain(spot) is :ice and @is_in_reach(spot) and @stakes.is_needed_at(spot)
+  })
+
+  spots.truncate(@stakes.carried)
   spots
 }
 
-pub fn Game.plant(edit self, direction: Direction) -> Event {
+pub fn Game.plant(edit self, row: Row) -> Event {
   claim if fails { identical(self, old self) }
 
   // A stake says nothing on the day that it's planted.
   claim @stakes.readings == old @stakes.readings
 
-  spots = @row(direction)
+  spots = @plantable(row)
   finish = @time_after(spots.size * day.stake_time)
   if @stakes.carried == 0 { fail Refusal.no_stakes }
   if spots.is_empty() { fail Refusal.nowhere_to_plant }
@@ -190,9 +191,7 @@ pub fn Game.plant(edit self, direction: Direction) -> Event {
 
 // The stakes within the rope's reach that have been read. Today's stay, to be read tomorrow.
 pub fn Game.gatherable(self) -> List<Spot> {
-  @stakes.planted.keys().filter(spot => {
-    @stakes.readings.has(spot) and spot.steps_to(@position) <= rope_length
-  })
+  @stakes.planted.keys().filter(spot => { @stakes.readings.has(spot) and @is_in_reach(spot) })
 }
 
 pub fn Game.gather(edit self) -> Event {

@@ -90,40 +90,45 @@ test "the season ends with its last day" {
   expect game.ending == :out_of_days
 }
 
+fn row_at(x: grid.Column, y: grid.Row) -> Row { Row { middle: Spot { x, y }, axis: :east_west } }
+
 test "a row of stakes is read the next morning, and not before" {
   var game = Game.new(channel(45))
-  expect game.plant(:east) == :planted(6) and day.clock(game.time) == "06:30"
-  expect game.stakes.planted.keys().map(spot => spot.x) == [1, 3, 5, 7, 9, 11]
+  expect game.plant(row_at(5, 8)) == :planted(5) and game.time == day.dawn + 5 * day.stake_time
+  expect game.stakes.planted.keys().map(spot => spot.x) == [1, 3, 5, 7, 9]
   expect game.stakes.readings.is_empty()
   expect game.gather() fails :nothing_to_gather
 
   _ = game.sleep()
-  expect game.stakes.readings.map((_, drift) => drift.east) == [1000, 1000, 1080, 1080, 1080, 1080]
+  expect game.stakes.readings.map((_, drift) => drift.east) == [1000, 1000, 1080, 1080, 1080]
 }
 
-test "a row stops at rock, and leaves out squares that are already measured" {
-  var game = at_the_crevasse(45)
-  expect game.plant(:north) fails :nowhere_to_plant
-  expect game.plant(:south) == :planted(1)
-  expect game.plant(:south) fails :nowhere_to_plant
+test "a row leaves out rock, squares beyond the rope, and those that are already measured" {
+  var game = Game.new(channel(45))
+  crossways = Row { middle: column(3), axis: :north_south }
+  expect game.plant(crossways) == :planted(1)
+  expect game.plant(crossways) fails :nowhere_to_plant
+  expect game.plantable(row_at(12, 8)) == [column(8), column(10)]
   _ = game.sleep()
   expect game.gather() == :gathered(1)
-  expect game.plant(:south) fails :nowhere_to_plant
+  expect game.plant(crossways) fails :nowhere_to_plant
 }
 
 test "the stakes run out, and only those within the rope's reach can be recovered" {
   var game = Game.new(channel(80))
-  expect game.plant(:east) == :planted(6)
-  game.march(:east, 1)
-  expect game.plant(:east) == :planted(6)
-  expect game.plant(:south) == :planted(1)
-  game.march(:east, 15)
-  expect game.plant(:east) == :planted(5)
-  expect game.plant(:south) fails :no_stakes
+  game.march(:east, 10)
+  for (x, y) in [(5, 8), (6, 8), (5, 9), (6, 9), (15, 8)] {
+    expect game.plant(row_at(x, y)) == :planted(5)
+  }
 
-  // From column 16, the rope reaches back to column 5.
+  expect game.plant(row_at(16, 9)) == :planted(4)
+  expect game.plant(row_at(16, 8)) == :planted(1)
+  expect game.plant(row_at(15, 9)) fails :no_stakes
+
+  // From column 21, the rope doesn't reach the 20 stakes in columns 1 to 10.
   _ = game.sleep()
-  expect game.gather() == :gathered(13) and game.stakes.carried == 13
-  expect game.stakes.planted.all(spot => spot.x < 5) and game.stakes.readings.size == 18
-  expect game.plant(:south) == :planted(1)
+  game.march(:east, 11)
+  expect game.gather() == :gathered(10) and game.stakes.carried == 10
+  expect game.stakes.planted.all(spot => spot.x <= 10) and game.stakes.readings.size == 30
+  expect game.plant(row_at(15, 9)) == :planted(4)
 }

@@ -1,8 +1,15 @@
 // The surveyor's stakes, and what they've measured.
 import ./flow { Drift, Flow }
-import ./grid { Spot }
+import ./grid { Axis, Spot }
 
-pub const stake_count = 18
+pub const stake_count = 30
+
+// A line of five stakes, with a square between each and the next.
+pub data Row { middle: Spot, axis: Axis }
+
+pub fn Row.spots(self) -> List<Spot> {
+  [-4, -2, 0, 2, 4].filter_map(along => @middle.offset(along * @axis.dx, along * @axis.dy))
+}
 
 pub type Stakes {
   pub readonly carried: Size = stake_count,
