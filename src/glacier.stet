@@ -9,11 +9,11 @@ import ./snow { Depth, Snow }
 import ./valley { Terrain, Valley }
 
 // Each instrument stands somewhere between its two columns.
-pub table Instrument | title: Str        | first_column: Int | last_column: Int {
-  weather_station    | "weather station" | 1                 | 7
-  radar              | "radar"           | 11                | 19
-  seismometer        | "seismometer"     | 23                | 28
-  calving_camera     | "calving camera"  | 32                | 36
+pub table Instrument | letter: Str | title: Str        | first_column: Int | last_column: Int {
+  weather_station    | "W"         | "weather station" | 1                 | 7
+  radar              | "R"         | "radar"           | 11                | 19
+  seismometer        | "S"         | "seismometer"     | 23                | 28
+  calving_camera     | "C"         | "calving camera"  | 32                | 36
 }
 
 pub data Site { instrument: Instrument, spot: Spot }

@@ -1,0 +1,140 @@
+// Draws the map. Each square is two characters wide, and can be read without its colors.
+import extra/tui { Color, Frame, Run, Style }
+import ./crevasses
+import ./day { Time }
+import ./game { Game }
+import ./glacier { Glacier, Instrument }
+import ./grid { Axis, Grid, Spot }
+import ./notebook { Strain }
+import ./snow { Snow }
+
+pub const square_width = 2
+
+const ink = Color.numbered(16)
+const faint_ink = Color.numbered(243)
+const white = Color.numbered(231)
+const stake_red = Color.numbered(160)
+const deep_blue = Color.numbered(18)
+
+fn tile(text: Str, color: Color, background: Color) -> Run {
+  Run { text, style: Style { color, background } }
+}
+
+const surveyor = tile("@ ", white, :numbered(163))
+const hut = tile("H ", white, :numbered(124))
+const hole = tile("><", white, ink)
+const fresh_snow = tile("  ", ink, :numbered(255))
+const calm = tile(". ", :numbered(71), :numbered(194))
+const doubtful = tile("? ", :numbered(179), :numbered(230))
+
+table hatch(run: Axis) -> Str {
+  :east_west   => "──"
+  :north_south => "│ "
+  :rising      => "/ "
+  :falling     => "\\ "
+}
+
+fn breaking(run: Axis) -> Run { tile(hatch(run), :numbered(167), :numbered(224)) }
+
+pub fn instrument_tile(instrument: Instrument, is_serviced: Bool) -> Run {
+  if is_serviced { return tile("{instrument.letter}✓", white, :numbered(28)) }
+  tile("{instrument.letter}!", white, :numbered(56))
+}
+
+pub fn put(edit frame: Frame, spot: Spot, run: Run) {
+  frame.put(spot.x * square_width, spot.y, run.text, run.style)
+}
+
+pub fn draw(edit frame: Frame, season: Game, strains: Grid<Strain?>) {
+  for spot in grid.spots {
+    put(edit frame, spot, square(season, spot, strains.at(spot)))
+  }
+}
+
+// The landscape alone.
+pub fn ground(season: Game, spot: Spot) -> Run {
+  speckle = (spot.x * spot.x + spot.y * 7 + spot.x * spot.y * 3) % 5
+  match season.terrain(spot) {
+    :ice => fresh_snow
+    :rock => tile(["^ ", " ^", "▲ ", "^^", " ▲"][speckle], :numbered(242), :numbered(237))
+    :water => tile(["~ ", " ~", "≈ ", "~~", " ~"][speckle], :numbered(74), :numbered(24))
+  }
+}
+
+fn square(season: Game, spot: Spot, strain: Strain?) -> Run {
+  if spot == season.position { return surveyor }
+  if spot == season.hut() { return hut }
+  if season.terrain(spot) is not :ice { return ground(season, spot) }
+  if season.holes.has(spot) { return hole }
+  if season.site_at(spot) is some(site) {
+    return instrument_tile(site.instrument, season.serviced.has(site.instrument))
+  }
+
+  if season.revealed() is some(truth) { return bare_ice(truth, spot, season.tracks.has(spot)) }
+  if season.probed.get(spot) is some(found) and found.is_bridge {
+    return bridge(found, season.time)
+  }
+
+  shade = match strain {
+    none => fresh_snow
+    some(:calm) => calm
+    some(:doubtful) => doubtful
+    some(:breaking(run)) => breaking(run)
+  }
+
+  (text, color) = marking(season, spot) else return shade
+  tile(text, color, shade.style.background)
+}
+
+// What the surveyor has left on a square, or written on it.
+fn marking(season: Game, spot: Spot) -> (Text, Color)? {
+  footing = if season.probed.has(spot) { "o" } else if season.tracks.has(spot) { "•" } else { " " }
+  if season.stakes.planted.has(spot) {
+    return ("{footing}¶", if season.stakes.readings.has(spot) { stake_red } else { faint_ink })
+  }
+
+  if footing != " " { return ("{footing} ", ink) }
+  growth = try notebook.gap_growth(season.stakes.readings, spot)
+  (gap_label(growth), if growth >= crevasses.breaking_stretch { stake_red } else { deep_blue })
+}
+
+// In whole centimeters, rounded toward zero so that +5 always means that the ice can crack.
+fn gap_label(millimeters: Int) -> Text {
+  centimeters = millimeters / 10
+  match centimeters {
+    0 => "±0"
+    1..=9 => "+{centimeters}"
+    -9..=-1 => "{centimeters}"
+    else => if centimeters > 0 { "++" } else { "--" }
+  }
+}
+
+fn bridge(found: Snow, now: Time) -> Run {
+  depth = "{found.depth}"
+  if not found.holds(now) { return tile(depth, white, stake_red) }
+  tile(depth, ink, :numbered(if found.fails_from() is none { 117 } else { 214 }))
+}
+
+// The square with its snow gone, once the season is over.
+fn bare_ice(truth: Glacier, spot: Spot, is_tracked: Bool) -> Run {
+  (text, color, background) = match truth.ice.crevasses.get(spot) {
+    some(run) => (hatch(run), white, deep_blue)
+    none if crevasses.crack_line(truth.ice.flow, spot) is none => ("  ", ink, Color.numbered(195))
+    none => ("  ", ink, Color.numbered(153))
+  }
+
+  tile(if is_tracked { "• " } else { text }, color, background)
+}
+
+pub fn legend() -> List<Run> {
+  snow_white = fresh_snow.style.background
+  [
+    (calm, "calm"),
+    (doubtful, "unsure"),
+    (breaking(:rising), "stretching"),
+    (tile(" ¶", stake_red, snow_white), "stake"),
+    (tile("o ", ink, snow_white), "solid"),
+    (tile("• ", ink, snow_white), "walked"),
+    (bridge(Snow { depth: 55, is_bridge: true }, day.dawn), "bridge"),
+  ].flat_map(((sample, meaning)) => [sample, Run { text: " {meaning}  " }])
+}
