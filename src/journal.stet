@@ -1,0 +1,69 @@
+// The words for what happens.
+import ./day { Time, clock }
+import ./game { Ending, Event, Game, Refusal }
+import ./snow { Snow }
+
+pub const arrival =
+  "Fresh snow has hidden every crevasse. Service each instrument marked ! and get "
+    + "back to the hut. Stakes planted today can be read tomorrow."
+
+pub fn of_event(season: Game, event: Event) -> Text {
+  match event {
+    :walked => of_place(season)
+    :fell(bridge) => "The snow gives way! It was a bridge, {bridge.depth} cm thick. You climb out "
+      + "by {clock(season.time)}, and the rope is badly frayed."
+    :probed(found) => of_snow(found, season.time)
+    :planted(count) => "You plant {count.with_noun("stake", "stakes")}, to be read at dawn."
+    :gathered(count) => "You gather {count.with_noun("stake", "stakes")}, and keep the readings."
+    :serviced(instrument) if season.is_work_done() =>
+      "The {instrument.title} was the last. Now get back to the hut."
+    :serviced(instrument) => "The {instrument.title} is running again."
+    :slept => "Dawn. The night's frost has hardened the bridges."
+    :bivouacked => "Dawn, after a bitter night on the ice. There's no fuel for another."
+  }
+}
+
+fn of_place(season: Game) -> Text {
+  if season.site_at(season.position) is some(site) and not season.serviced.has(site.instrument) {
+    return "You've reached the {site.instrument.title}. Press e to service it."
+  }
+
+  if season.is_at_hut() { "You're at the hut. Press z to sleep until dawn." } else { "" }
+}
+
+fn of_snow(found: Snow, now: Time) -> Text {
+  if not found.is_bridge { return "{found.depth} cm of snow, on solid ice." }
+  outlook = match found.fails_from() {
+    none => "will hold all day"
+    some(limit) if limit == day.dawn => "is too thin at any hour"
+    some(limit) if now < limit => "will hold until {clock(limit)}"
+    some(limit) => "is too soft now, but holds from dawn until {clock(limit)}"
+  }
+
+  "{found.depth} cm of snow, and then air: a crevasse. The bridge {outlook}."
+}
+
+pub fn of_refusal(season: Game, refusal: Refusal) -> Text {
+  match refusal {
+    :season_over => "The season is over."
+    :too_dark => "There isn't enough daylight left for that."
+    :not_ice => "There's no glacier that way."
+    :open_crevasse => "That's the hole that you climbed out of."
+    :too_thin(found) => "You stop short. {of_snow(found, season.time)}"
+    :already_probed(found) => "Your notes say: {of_snow(found, season.time)}"
+    :no_stakes => "You have no stakes left. Gather some that have been read."
+    :nowhere_to_plant => "A stake needs unmeasured ice, within the rope's reach."
+    :nothing_to_gather => "No stake that's been read is within the rope's reach."
+    :nothing_to_service => "Nothing here needs servicing."
+  }
+}
+
+pub fn of_ending(season: Game, ending: Ending) -> Text {
+  tally = "{season.serviced.size} of {season.sites().size} serviced"
+  match ending {
+    :home_safe => "Home safe on day {season.today}, with every instrument running. Well read!"
+    :rope_worn_out => "You fall again, and the rope is spent. You're flown out, {tally}."
+    :stranded => "Night falls and there's no fuel. You're flown out, {tally}."
+    :out_of_days => "The winter storms arrive before you're done, with {tally}."
+  }
+}
