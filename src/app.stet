@@ -1,11 +1,12 @@
 // A season, and the state of the interface around it.
 import ./game { Event, Game, Refusal }
 import ./glacier { Glacier }
-import ./grid { Grid, grid_of }
+import ./grid { Direction, Grid, grid_of }
 import ./journal
 import ./notebook { Strain }
+import ./stakes { Row }
 
-pub type Mode = playing | confirming_sleep | confirming_quit
+pub type Mode = playing | aiming(Row) | confirming_sleep | confirming_quit
 
 pub data App {
   seed: u32,
@@ -28,6 +29,22 @@ pub fn App.act(edit self, action: fn(edit Game) -> Event fails Refusal) {
   }
 
   @message = journal.of_event(@season, event)
+}
+
+pub fn App.start_aiming(edit self) {
+  @mode = :aiming(Row { middle: @season.position, axis: :east_west })
+  @message = journal.aiming_advice
+}
+
+pub fn App.move_row(edit self, row: Row, direction: Direction) {
+  middle = row.middle.next(direction) else return
+  @mode = :aiming(Row { ..row, middle })
+  @message = journal.of_square(@season, middle) else journal.aiming_advice
+}
+
+pub fn App.stop_aiming(edit self) {
+  @mode = :playing
+  @message = journal.of_place(@season)
 }
 
 // Asks first if the night would use up the bivouac or end the season.

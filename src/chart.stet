@@ -7,6 +7,7 @@ import ./glacier { Glacier, Instrument }
 import ./grid { Axis, Grid, Spot }
 import ./notebook { Strain }
 import ./snow { Snow }
+import ./stakes { Row }
 
 pub const square_width = 2
 
@@ -48,6 +49,24 @@ pub fn put(edit frame: Frame, spot: Spot, run: Run) {
 pub fn draw(edit frame: Frame, season: Game, strains: Grid<Strain?>) {
   for spot in grid.spots {
     put(edit frame, spot, square(season, spot, strains.at(spot)))
+  }
+}
+
+// The map with a row that's about to be planted, and with the ice beyond the rope in shadow.
+pub fn draw_aim(edit frame: Frame, season: Game, strains: Grid<Strain?>, row: Row) {
+  plantable = season.plantable(row)
+  for spot in grid.spots {
+    var run = square(season, spot, strains.at(spot))
+    if season.terrain(spot) is :ice and not season.is_in_reach(spot) {
+      run = tile(if run == fresh_snow { "░░" } else { run.text }, faint_ink, :numbered(251))
+    }
+
+    if plantable.has(spot) { run = tile(" ▼", white, :numbered(27)) }
+    if spot == row.middle {
+      run = tile(if plantable.has(spot) { "[▼" } else { "[]" }, white, deep_blue)
+    }
+
+    put(edit frame, spot, run)
   }
 }
 

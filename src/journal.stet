@@ -1,11 +1,31 @@
 // The words for what happens.
 import ./day { Time, clock }
 import ./game { Ending, Event, Game, Refusal }
+import ./grid { Spot }
 import ./snow { Snow }
 
 pub const arrival =
   "Fresh snow has hidden every crevasse. Service each instrument marked ! and get "
     + "back to the hut. Stakes planted today can be read tomorrow."
+
+pub const aiming_advice = "Roped to the sledge, you can ski out safely and plant anywhere in the "
+  + "circle. Rows side by side, up to four squares apart, show the ice between them."
+
+// What's been measured at a square, if anything has.
+pub fn of_square(season: Game, spot: Spot) -> Text? {
+  var notes = List<Text>()
+  if season.stakes.readings.get(spot) is some(drift) {
+    east = distance(drift.east, "east", "west")
+    notes.push("A stake here moved {east} and {distance(drift.south, "south", "north")} in a day.")
+  }
+
+  if season.probed.get(spot) is some(found) { notes.push(of_snow(found, season.time)) }
+  if notes.is_empty() { none } else { notes.join(" ") }
+}
+
+fn distance(millimeters: Int, forward: Str, backward: Str) -> Text {
+  "{millimeters.abs() / 10}.{millimeters.abs() % 10} cm {if millimeters < 0 { backward } else { forward }}"
+}
 
 pub fn of_event(season: Game, event: Event) -> Text {
   match event {
@@ -23,7 +43,7 @@ pub fn of_event(season: Game, event: Event) -> Text {
   }
 }
 
-fn of_place(season: Game) -> Text {
+pub fn of_place(season: Game) -> Text {
   if season.site_at(season.position) is some(site) and not season.serviced.has(site.instrument) {
     return "You've reached the {site.instrument.title}. Press e to service it."
   }
@@ -37,7 +57,7 @@ fn of_snow(found: Snow, now: Time) -> Text {
     none => "will hold all day"
     some(limit) if limit == day.dawn => "is too thin at any hour"
     some(limit) if now < limit => "will hold until {clock(limit)}"
-    some(limit) => "is too soft now, but holds from dawn until {clock(limit)}"
+    some(limit) => "holds only before {clock(limit)}"
   }
 
   "{found.depth} cm of snow, and then air: a crevasse. The bridge {outlook}."

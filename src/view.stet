@@ -1,6 +1,6 @@
 // What the screen shows, and what each key does.
 import extra/term_ui as ui
-import extra/tui { Key, Run, Style }
+import extra/tui { Frame, Key, Run, Style }
 import ./app { App }
 import ./chart
 import ./day
@@ -8,6 +8,7 @@ import ./game { Game }
 import ./grid { Direction }
 import ./journal
 import ./snow
+import ./stakes { Row }
 
 const screen_width = grid.width * chart.square_width
 const screen_height = 24
@@ -22,6 +23,8 @@ table Heading | direction: Direction | arrow: Key | walk: Char | probe: Char {
   down        | :south               | :down      | 'j'        | 's'
   right       | :east                | :right     | 'l'        | 'd'
 }
+
+fn Heading.is_pressed(self) -> Bool { ui.is_pressed(@arrow) or ui.is_pressed(:char(@walk)) }
 
 // This runs again after every key or timer, so the state may change only inside a handler.
 pub fn show(edit state: App) {
@@ -41,6 +44,7 @@ fn screen(edit state: App) {
   match state.mode {
     :playing if state.season.ending is some(ending) => season_over(edit state, ending)
     :playing => playing(edit state)
+    :aiming(row) => aiming(edit state, row)
     :confirming_sleep => if confirms(edit state, sleep_question(state.season)) { state.sleep() }
     :confirming_quit => if confirms(edit state, "Quit? The season isn't saved.") { ui.quit() }
   }
@@ -52,24 +56,53 @@ fn playing(edit state: App) {
   key_hints([
     ("arrows", "walk {day.step_time} min"),
     ("wasd", "probe {day.probe_time} min"),
-    ("e", "service"),
-    ("z", "sleep"),
-    ("q", "quit"),
+    ("r", "row of stakes"),
+    ("g", "gather stakes"),
   ])
+  key_hints([("e", "service"), ("z", "sleep"), ("q", "quit")])
 
   for heading in Heading.all {
-    if ui.is_pressed(heading.arrow) or ui.is_pressed(:char(heading.walk)) {
-      state.act((edit season) => season.walk(heading.direction))
-    }
+    if heading.is_pressed() { state.act((edit season) => season.walk(heading.direction)) }
 
     if ui.is_pressed(:char(heading.probe)) {
       state.act((edit season) => season.probe(heading.direction))
     }
   }
 
+  if ui.is_pressed(:char('r')) { state.start_aiming() }
+  if ui.is_pressed(:char('g')) { state.act((edit season) => season.gather()) }
   if ui.is_pressed(:char('e')) { state.act((edit season) => season.service()) }
   if ui.is_pressed(:char('z')) { state.turn_in() }
   if ui.is_pressed(:char('q')) { state.mode = :confirming_quit }
+}
+
+fn aiming(edit state: App, row: Row) {
+  picture(
+    state.season,
+    (edit frame) => chart.draw_aim(edit frame, state.season, state.strains, row),
+  )
+  ui.styled_text(chart.legend(), wraps: false)
+  footer(state.season, state.message)
+  key_hints([
+    ("arrows", "move the row"),
+    ("t", "turn it"),
+    ("Space", "plant, {day.stake_time} min a stake"),
+    ("r", "done"),
+  ])
+
+  for heading in Heading.all {
+    if heading.is_pressed() { state.move_row(row, heading.direction) }
+  }
+
+  if ui.is_pressed(:char('t')) {
+    state.mode = :aiming(Row { ..row, axis: grid.across(row.axis) })
+  }
+
+  if ui.is_pressed(:char(' ')) or ui.is_pressed(:enter) {
+    state.act((edit season) => season.plant(row))
+  }
+
+  if ui.is_pressed(:char('r')) or ui.is_pressed(:escape) { state.stop_aiming() }
 }
 
 fn sleep_question(season: Game) -> Text {
@@ -86,11 +119,7 @@ fn confirms(edit state: App, question: Str) -> Bool {
 }
 
 fn season_over(edit state: App, ending: game.Ending) {
-  header(state.season)
-  ui.canvas(
-    height: :fixed(grid.height),
-    (edit frame) => chart.draw(edit frame, state.season, state.strains),
-  )
+  picture(state.season, (edit frame) => chart.draw(edit frame, state.season, state.strains))
   ui.label("Glacier {state.seed} without its snow: the crevasses, in the ice that stretches.")
   footer(state.season, journal.of_ending(state.season, ending))
   key_hints([("n", "next glacier"), ("q", "quit")])
@@ -99,12 +128,13 @@ fn season_over(edit state: App, ending: game.Ending) {
 }
 
 fn map(state: App) {
-  header(state.season)
-  ui.canvas(
-    height: :fixed(grid.height),
-    (edit frame) => chart.draw(edit frame, state.season, state.strains),
-  )
+  picture(state.season, (edit frame) => chart.draw(edit frame, state.season, state.strains))
   ui.styled_text(chart.legend(), wraps: false)
+}
+
+fn picture(season: Game, draw: fn(edit Frame)) {
+  header(season)
+  ui.canvas(height: :fixed(grid.height), draw)
 }
 
 fn header(season: Game) {

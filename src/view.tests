@@ -46,3 +46,16 @@ test "a small terminal is told what's needed, and a large one has the game in it
   expect screen_after("", size: each((79, 24), (80, 23))).contains("at least 80 by 24")
   expect screen_after("", size: (90, 30)).lines()[3].starts_with("     Day 1")
 }
+
+test "a row is aimed, planted, read and gathered" {
+  expect screen_after("rlllll").contains("@  ▼   ▼  [▼R! ▼   ▼  ░░")
+  expect screen_after("rlllllt").contains("@         [▼R!        ░░")
+  expect screen_after("rlllll r").contains("Stakes 25")
+  expect screen_after("rlllll rz").contains("¶+8 ¶")
+  expect screen_after("rlllll rzg").contains("You gather 5 stakes")
+}
+
+test "aiming at a square gives the readings that were taken there" {
+  expect screen_after("rlllll rzrlllll").contains("moved 108.0 cm east and 0.0 cm south")
+  expect screen_after("drl").contains("55 cm of snow")
+}
