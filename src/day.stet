@@ -5,9 +5,9 @@ pub const dawn = 6 * hour
 pub const noon = 12 * hour
 pub const dusk = 20 * hour
 
-pub const step_time = 10
-pub const probe_time = 45
-pub const stake_time = 5  // to plant one stake, or to pull it up
+pub const step_time = 5
+pub const probe_time = hour
+pub const stake_time = 2  // to plant one stake, or to pull it up
 pub const service_time = hour
 pub const climb_time = 2 * hour
 

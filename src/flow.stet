@@ -33,10 +33,10 @@ pub fn stretch_between(behind: Drift, ahead: Drift, axis: Axis) -> Int {
 // The simulation treats the ice as a thick fluid. Each square is joined to its eight neighbors by
 // links that resist growing or shrinking, and it moves at the speed at which those, the bed's drag
 // and the pull of gravity balance.
-const viscosity = 1.6
+const viscosity = 1.0
 const wall_grip = 0.12  // A link to rock is weaker than one to ice, so the margins can slide.
 const sweeps = 120
-const millimeters_per_unit = 580.0
+const millimeters_per_unit = 440.0
 
 type Velocity { east: F64 = 0.0, south: F64 = 0.0 }
 

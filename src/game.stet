@@ -7,13 +7,13 @@ import ./snow { Snow }
 import ./stakes { Row, Stakes }
 import ./valley { Terrain }
 
-pub const last_day = 7
+pub const last_day = 5
 
 // The rope is worn out by this many falls.
 pub const max_falls = 2
 
 // The surveyor can ski this many squares from the sledge, safe on the rope, to tend the stakes.
-pub const rope_length = 10
+pub const rope_length = 12
 
 pub type Ending = home_safe | rope_worn_out | stranded | out_of_days
 

@@ -11,7 +11,7 @@ fn Game.wait_until(edit self, time: Time) {
   }
 }
 
-// The surveyor stands just west of the crevasse, at 06:30.
+// The surveyor stands just west of the crevasse, at 06:15.
 fn at_the_crevasse(depth: snow.Depth) -> Game {
   var game = Game.new(channel(depth))
   game.march(:east, 3)
@@ -24,7 +24,7 @@ test "a probe is slow, and reports the snow and what's under it" {
   expect game.probe(:west) == :probed(Snow { depth: 55, is_bridge: false })
   expect game.probe(:east) fails :already_probed(_)
   expect game.probe(:north) fails :not_ice
-  expect day.clock(game.time) == "08:00" and game.position == column(3)
+  expect day.clock(game.time) == "08:15" and game.position == column(3)
 }
 
 test "the morning's route can give way on the afternoon's return" {
@@ -39,7 +39,8 @@ test "the morning's route can give way on the afternoon's return" {
 test "a probed bridge is refused once it's too soft, and holds again after the night" {
   var game = at_the_crevasse(45)
   _ = game.probe(:east)
-  game.wait_until(day.noon + 15)
+  game.wait_until(day.noon + day.step_time)
+  expect game.position == column(3)
   expect game.walk(:east) fails :too_thin(_)
   expect game.sleep() is :bivouacked
   game.march(:east, 1)
@@ -108,7 +109,7 @@ test "a row leaves out rock, squares beyond the rope, and those that are already
   crossways = Row { middle: column(3), axis: :north_south }
   expect game.plant(crossways) == :planted(1)
   expect game.plant(crossways) fails :nowhere_to_plant
-  expect game.plantable(row_at(12, 8)) == [column(8), column(10)]
+  expect game.plantable(row_at(14, 8)) == [column(10), column(12)]
   _ = game.sleep()
   expect game.gather() == :gathered(1)
   expect game.plant(crossways) fails :nowhere_to_plant
@@ -121,13 +122,13 @@ test "the stakes run out, and only those within the rope's reach can be recovere
     expect game.plant(row_at(x, y)) == :planted(5)
   }
 
-  expect game.plant(row_at(16, 9)) == :planted(4)
+  expect game.plant(row_at(18, 9)) == :planted(4)
   expect game.plant(row_at(16, 8)) == :planted(1)
   expect game.plant(row_at(15, 9)) fails :no_stakes
 
-  // From column 21, the rope doesn't reach the 20 stakes in columns 1 to 10.
+  // From column 23, the rope doesn't reach the 20 stakes in columns 1 to 10.
   _ = game.sleep()
-  game.march(:east, 11)
+  game.march(:east, 13)
   expect game.gather() == :gathered(10) and game.stakes.carried == 10
   expect game.stakes.planted.all(spot => spot.x <= 10) and game.stakes.readings.size == 30
   expect game.plant(row_at(15, 9)) == :planted(4)

@@ -12,8 +12,8 @@ import ./valley { Terrain, Valley }
 pub table Instrument | letter: Str | title: Str        | first_column: Int | last_column: Int {
   weather_station    | "W"         | "weather station" | 1                 | 7
   radar              | "R"         | "radar"           | 11                | 19
-  seismometer        | "S"         | "seismometer"     | 23                | 28
-  calving_camera     | "C"         | "calving camera"  | 32                | 36
+  seismometer        | "S"         | "seismometer"     | 22                | 27
+  calving_camera     | "C"         | "calving camera"  | 30                | 36
 }
 
 pub data Site { instrument: Instrument, spot: Spot }
@@ -27,8 +27,9 @@ pub data Glacier {
 }
 
 // A site is far enough from the hut to need a survey, and near enough for a day trip.
-const nearest_site = 11
-const longest_route = (day.dusk - day.dawn - day.service_time) / (2 * day.step_time)
+const nearest_site = 15
+const longest_route = 40
+const most_stretching_squares = 4
 
 // The same seed always gives the same glacier.
 pub fn Glacier.new(seed: u32) -> Glacier {
@@ -45,7 +46,8 @@ pub fn Glacier.snow(self, spot: Spot) -> Snow {
 // The hut stands on the only rock that isn't too steep for a sledge.
 pub fn Glacier.is_walkable(self, spot: Spot) -> Bool { @terrain.at(spot) is :ice or spot == @hut }
 
-// Returns none if the crevasses leave no fair place for one of the instruments.
+// Returns none if the crevasses leave no fair place for one of the instruments, or are so far out
+// of the way that the player could ignore them.
 fn try_glacier(edit rng: Rng) -> Glacier? {
   land = Valley.new(edit rng)
   var glacier = Glacier {
@@ -56,13 +58,25 @@ fn try_glacier(edit rng: Rng) -> Glacier? {
     sites: [],
   }
 
-  in_reach = glacier.safely_reached(longest_route)
+  in_reach = glacier.fairly_reached()
   for instrument in Instrument.all {
     choices = in_reach.filter(spot => glacier.suits(instrument, spot))
     glacier.sites.push(Site { instrument, spot: try rng.choice(choices) })
   }
 
-  glacier
+  guarded = glacier.sites.count(site => glacier.is_behind_crevasse(site.spot))
+  if guarded >= 3 { glacier } else { none }
+}
+
+// Whether the straight line from the hut crosses a crevasse.
+fn Glacier.is_behind_crevasse(self, spot: Spot) -> Bool {
+  steps = spot.steps_to(@hut)
+  line = List.filled_by(steps, step => Spot {
+    x: @hut.x + (spot.x - @hut.x) * step / steps,
+    y: @hut.y + (spot.y - @hut.y) * step / steps,
+  })
+
+  line.any(crossed => @ice.crevasses.has(crossed))
 }
 
 // The wind lays the snow in long drifts, which take no notice of the crevasses under them.
@@ -85,23 +99,27 @@ fn hut_spot(terrain: Grid<Terrain>, edit rng: Rng) -> Spot? {
 fn Glacier.suits(self, instrument: Instrument, spot: Spot) -> Bool {
   instrument.first_column <= spot.x <= instrument.last_column
     and spot.steps_to(@hut) >= nearest_site
-    and not @snow(spot).is_bridge
+    and crevasses.crack_line(@ice.flow, spot) is none
     and spot.neighbors().all(other => @terrain.at(other) is not :rock)
 }
 
-// The squares within this many steps of the hut, on snow that holds all day.
-fn Glacier.safely_reached(self, steps: Int) -> List<Spot> {
-  var reached = Set.of([@hut]), frontier: List<Spot> = [@hut]
-  for _ in 0..steps {
-    beyond = frontier.flat_map(spot => spot.neighbors())
-    frontier.clear()
-    for spot in beyond {
-      if not reached.has(spot) and @is_walkable(spot) and @snow(spot).holds(day.dusk) {
-        reached.add(spot)
-        frontier.push(spot)
+// The squares that have a short route from the hut on snow that holds all day, with so little
+// stretching ice along it that someone who has found it by stakes has time to probe the rest.
+fn Glacier.fairly_reached(self) -> List<Spot> {
+  is_stretching = grid_of(spot => crevasses.crack_line(@ice.flow, spot) is not none)
+  var fewest = Map.of_pairs([(@hut, 0)]), frontier: List<(Spot, Int)> = [(@hut, 0)]
+  for _ in 0..longest_route {
+    for (from, so_far) in replace(edit frontier, []) {
+      for spot in from.neighbors() {
+        if not @is_walkable(spot) or not @snow(spot).holds(day.dusk) { continue }
+        crossed = if is_stretching.at(spot) { so_far + 1 } else { so_far }
+        if crossed < (fewest.get(spot) else (most_stretching_squares + 1)) {
+          fewest[spot] = crossed
+          frontier.push((spot, crossed))
+        }
       }
     }
   }
 
-  reached.keys()
+  fewest.keys()
 }

@@ -7,7 +7,7 @@ import ./grid { Axis, Spot, across }
 pub type Strain = calm | doubtful | breaking(Axis)
 
 // This leaves a wide margin, since the stretch can change between one stake and the next.
-const calm_stretch = 20.0
+const calm_stretch = 25.0
 
 // Stakes count toward a square's estimate from this many squares away.
 const reach = 4

@@ -48,8 +48,8 @@ test "a small terminal is told what's needed, and a large one has the game in it
 }
 
 test "a row is aimed, planted, read and gathered" {
-  expect screen_after("rlllll").contains("@  ▼   ▼  [▼R! ▼   ▼  ░░")
-  expect screen_after("rlllllt").contains("@         [▼R!        ░░")
+  expect screen_after("rlllll").contains("@  ▼   ▼  [▼R! ▼   ▼      ░░")
+  expect screen_after("rlllllt").contains("@         [▼R!            ░░")
   expect screen_after("rlllll r").contains("Stakes 25")
   expect screen_after("rlllll rz").contains("¶+8 ¶")
   expect screen_after("rlllll rzg").contains("You gather 5 stakes")
