@@ -5,8 +5,14 @@ import ./grid { Direction, Grid, grid_of }
 import ./journal
 import ./notebook { Strain }
 import ./stakes { Row }
+import ./timelapse
 
-pub type Mode = playing | aiming(Row) | confirming_sleep | confirming_quit
+pub type Mode =
+  | playing
+  | aiming(Row)
+  | watching(timelapse.Hour)
+  | confirming_sleep
+  | confirming_quit
 
 pub data App {
   seed: u32,
@@ -57,7 +63,16 @@ pub fn App.turn_in(edit self) {
 }
 
 pub fn App.sleep(edit self) {
+  read_before = @season.stakes.readings.size
   @act((edit season) => season.sleep())
   @strains = grid_of(spot => notebook.strain(@season.stakes.readings, spot))
-  @mode = :playing
+  @mode = if @season.stakes.readings.size > read_before { :watching(0) } else { :playing }
+}
+
+pub fn App.watch_stakes(edit self) {
+  if @season.stakes.readings.is_empty() {
+    @message = "No stake has stood for a night yet."
+  } else {
+    @mode = :watching(0)
+  }
 }

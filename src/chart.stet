@@ -12,9 +12,10 @@ import ./stakes { Row }
 pub const square_width = 2
 
 const ink = Color.numbered(16)
-const faint_ink = Color.numbered(243)
+pub const faint_ink = Color.numbered(243)
 const white = Color.numbered(231)
-const stake_red = Color.numbered(160)
+pub const snow_white = Color.numbered(255)
+pub const stake_red = Color.numbered(160)
 const deep_blue = Color.numbered(18)
 
 fn tile(text: Str, color: Color, background: Color) -> Run {
@@ -24,7 +25,7 @@ fn tile(text: Str, color: Color, background: Color) -> Run {
 const surveyor = tile("@ ", white, :numbered(163))
 const hut = tile("H ", white, :numbered(124))
 const hole = tile("><", white, ink)
-const fresh_snow = tile("  ", ink, :numbered(255))
+const fresh_snow = tile("  ", ink, snow_white)
 const calm = tile(". ", :numbered(71), :numbered(194))
 const doubtful = tile("? ", :numbered(179), :numbered(230))
 
@@ -146,7 +147,6 @@ fn bare_ice(truth: Glacier, spot: Spot, is_tracked: Bool) -> Run {
 }
 
 pub fn legend() -> List<Run> {
-  snow_white = fresh_snow.style.background
   [
     (calm, "calm"),
     (doubtful, "unsure"),

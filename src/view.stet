@@ -9,6 +9,7 @@ import ./grid { Direction }
 import ./journal
 import ./snow
 import ./stakes { Row }
+import ./timelapse
 
 const screen_width = grid.width * chart.square_width
 const screen_height = 24
@@ -45,6 +46,7 @@ fn screen(edit state: App) {
     :playing if state.season.ending is some(ending) => season_over(edit state, ending)
     :playing => playing(edit state)
     :aiming(row) => aiming(edit state, row)
+    :watching(hour) => watching(edit state, hour)
     :confirming_sleep => if confirms(edit state, sleep_question(state.season)) { state.sleep() }
     :confirming_quit => if confirms(edit state, "Quit? The season isn't saved.") { ui.quit() }
   }
@@ -59,7 +61,7 @@ fn playing(edit state: App) {
     ("r", "row of stakes"),
     ("g", "gather stakes"),
   ])
-  key_hints([("e", "service"), ("z", "sleep"), ("q", "quit")])
+  key_hints([("e", "service"), ("z", "sleep"), ("v", "view the drift"), ("q", "quit")])
 
   for heading in Heading.all {
     if heading.is_pressed() { state.act((edit season) => season.walk(heading.direction)) }
@@ -71,6 +73,7 @@ fn playing(edit state: App) {
 
   if ui.is_pressed(:char('r')) { state.start_aiming() }
   if ui.is_pressed(:char('g')) { state.act((edit season) => season.gather()) }
+  if ui.is_pressed(:char('v')) { state.watch_stakes() }
   if ui.is_pressed(:char('e')) { state.act((edit season) => season.service()) }
   if ui.is_pressed(:char('z')) { state.turn_in() }
   if ui.is_pressed(:char('q')) { state.mode = :confirming_quit }
@@ -102,7 +105,32 @@ fn aiming(edit state: App, row: Row) {
     state.act((edit season) => season.plant(row))
   }
 
-  if ui.is_pressed(:char('r')) or ui.is_pressed(:escape) { state.stop_aiming() }
+  if ui.is_pressed(:char('r')) or ui.is_pressed(:escape) or ui.is_pressed(:char('q')) {
+    state.stop_aiming()
+  }
+}
+
+fn watching(edit state: App, hour: timelapse.Hour) {
+  picture(state.season, (edit frame) => timelapse.draw(edit frame, state.season, hour))
+  ui.label(
+    "Your stakes after {hour.with_noun("hour", "hours")}, with their drift magnified {timelapse.magnification} times."
+  )
+  footer(
+    state.season,
+    "Where they spread apart, the ice is stretching, and crevasses open across the stretch. Where they keep their places in the pattern, it's calm.",
+  )
+  key_hints([("Space", "back to the map"), ("v", "view it again")])
+
+  if hour < timelapse.hours and ui.every("drift", 90ms) { state.mode = :watching(hour + 1) }
+  if ui.is_pressed(:char('v')) { state.watch_stakes() }
+  if is_dismissed() { state.mode = :playing }
+}
+
+fn is_dismissed() -> Bool {
+  ui.is_pressed(:char(' '))
+    or ui.is_pressed(:enter)
+    or ui.is_pressed(:escape)
+    or ui.is_pressed(:char('q'))
 }
 
 fn sleep_question(season: Game) -> Text {

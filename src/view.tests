@@ -51,11 +51,25 @@ test "a row is aimed, planted, read and gathered" {
   expect screen_after("rlllll").contains("@  ▼   ▼  [▼R! ▼   ▼      ░░")
   expect screen_after("rlllllt").contains("@         [▼R!            ░░")
   expect screen_after("rlllll r").contains("Stakes 25")
-  expect screen_after("rlllll rz").contains("¶+8 ¶")
-  expect screen_after("rlllll rzg").contains("You gather 5 stakes")
+  expect screen_after("rlllll rz ").contains("¶+8 ¶")
+  expect screen_after("rlllll rz g").contains("You gather 5 stakes")
 }
 
 test "aiming at a square gives the readings that were taken there" {
-  expect screen_after("rlllll rzrlllll").contains("moved 108.0 cm east and 0.0 cm south")
+  expect screen_after("rlllll rz rlllll").contains("moved 108.0 cm east and 0.0 cm south")
   expect screen_after("drl").contains("55 cm of snow")
+}
+
+test "at dawn the stakes are seen to drift, and those astride the crevasse draw apart" {
+  var state = on_channel(55), session = ui.Session.new((80, 24))
+  session.send_keys("rlllll rz")
+  expect render(edit session, edit state).contains("▌   ▌   ▌   ▌   ▌")
+  for _ in 0..30 {
+    session.advance(90ms)
+    _ = render(edit session, edit state)
+  }
+
+  expect render(edit session, edit state).contains("▌ · ▌ · ▐   ▐   ▐")
+  expect state.mode == :watching(24) and session.next_timeout() is none
+  expect screen_after("v").contains("No stake has stood")
 }
