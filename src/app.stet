@@ -8,6 +8,7 @@ import ./stakes { Row }
 import ./timelapse
 
 pub type Mode =
+  | reading_guide
   | playing
   | aiming(Row)
   | watching(timelapse.Hour)

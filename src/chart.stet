@@ -129,7 +129,7 @@ fn gap_label(millimeters: Int) -> Text {
   }
 }
 
-fn bridge(found: Snow, now: Time) -> Run {
+pub fn bridge(found: Snow, now: Time) -> Run {
   depth = "{found.depth}"
   if not found.holds(now) { return tile(depth, white, stake_red) }
   tile(depth, ink, :numbered(if found.fails_from() is none { 117 } else { 214 }))

@@ -6,6 +6,7 @@ import ./chart
 import ./day
 import ./game { Game }
 import ./grid { Direction }
+import ./guide
 import ./journal
 import ./snow
 import ./stakes { Row }
@@ -43,6 +44,7 @@ pub fn show(edit state: App) {
 
 fn screen(edit state: App) {
   match state.mode {
+    :reading_guide => reading_guide(edit state)
     :playing if state.season.ending is some(ending) => season_over(edit state, ending)
     :playing => playing(edit state)
     :aiming(row) => aiming(edit state, row)
@@ -50,6 +52,15 @@ fn screen(edit state: App) {
     :confirming_sleep => if confirms(edit state, sleep_question(state.season)) { state.sleep() }
     :confirming_quit => if confirms(edit state, "Quit? The season isn't saved.") { ui.quit() }
   }
+}
+
+fn reading_guide(edit state: App) {
+  ui.column(gap: 1, () => {
+    guide.show()
+    key_hints([("Space", "go to the glacier")])
+  })
+
+  if is_dismissed() or ui.is_pressed(:char('?')) { state.mode = :playing }
 }
 
 fn playing(edit state: App) {
@@ -61,7 +72,13 @@ fn playing(edit state: App) {
     ("r", "row of stakes"),
     ("g", "gather stakes"),
   ])
-  key_hints([("e", "service"), ("z", "sleep"), ("v", "view the drift"), ("q", "quit")])
+  key_hints([
+    ("e", "service"),
+    ("z", "sleep"),
+    ("v", "view the drift"),
+    ("?", "guide"),
+    ("q", "quit"),
+  ])
 
   for heading in Heading.all {
     if heading.is_pressed() { state.act((edit season) => season.walk(heading.direction)) }
@@ -75,6 +92,7 @@ fn playing(edit state: App) {
   if ui.is_pressed(:char('g')) { state.act((edit season) => season.gather()) }
   if ui.is_pressed(:char('v')) { state.watch_stakes() }
   if ui.is_pressed(:char('e')) { state.act((edit season) => season.service()) }
+  if ui.is_pressed(:char('?')) { state.mode = :reading_guide }
   if ui.is_pressed(:char('z')) { state.turn_in() }
   if ui.is_pressed(:char('q')) { state.mode = :confirming_quit }
 }
@@ -117,7 +135,8 @@ fn watching(edit state: App, hour: timelapse.Hour) {
   )
   footer(
     state.season,
-    "Where they spread apart, the ice is stretching, and crevasses open across the stretch. Where they keep their places in the pattern, it's calm.",
+    "Where they spread apart, the ice is stretching, and crevasses open across the "
+      + "stretch. Where they keep their places in the pattern, it's calm.",
   )
   key_hints([("Space", "back to the map"), ("v", "view it again")])
 

@@ -73,3 +73,21 @@ test "at dawn the stakes are seen to drift, and those astride the crevasse draw 
   expect state.mode == :watching(24) and session.next_timeout() is none
   expect screen_after("v").contains("No stake has stood")
 }
+
+test "the guide fits the screen, and costs no time" {
+  expect screen_after("?").contains("go to the glacier") and not screen_after("?").contains("…")
+  expect screen_after("? ") == screen_after("")
+}
+
+test "whatever is pressed, everything fits the screen" (choices: List<u8>, depth: snow.Depth) {
+  set_time_limit(120s)
+  var state = on_channel(depth), session = ui.Session.new((80, 24))
+  _ = render(edit session, edit state)
+  for choice in choices.first_items(60) {
+    events = session.active_events()
+    session.send_event(events[choice % events.size])
+    screen = render(edit session, edit state)
+    if session.has_quit() { return }
+    expect not screen.contains("…")
+  }
+}
