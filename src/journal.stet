@@ -66,7 +66,7 @@ fn of_snow(found: Snow, now: Time) -> Text {
 pub fn of_refusal(season: Game, refusal: Refusal) -> Text {
   match refusal {
     :season_over => "The season is over."
-    :too_dark => "There isn't enough daylight left for that."
+    :too_dark => "There isn't enough daylight left for that. Press z to stop for the night."
     :not_ice => "There's no glacier that way."
     :open_crevasse => "That's the hole that you climbed out of."
     :too_thin(found) => "You stop short. {of_snow(found, season.time)}"

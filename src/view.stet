@@ -200,7 +200,9 @@ fn footer(season: Game, message: Str) {
   rope = if season.holes.is_empty() { "sound" } else { "frayed" }
   bivouac = if season.has_bivouac { "packed" } else { "used" }
   ui.row(gap: 1, () => {
-    ui.label("Stakes {season.stakes.carried}   Rope {rope}   Bivouac {bivouac}")
+    ui.label(
+      "Stakes {season.stakes.carried}   Rope {rope}   Bivouac {bivouac}   {way_home(season)}"
+    )
     ui.spacer()
     for site in season.sites() {
       badge = chart.instrument_tile(site.instrument, season.serviced.has(site.instrument))
@@ -209,6 +211,12 @@ fn footer(season: Game, message: Str) {
   })
 
   ui.column(height: :fixed(2), () => ui.text(message, style: bold))
+}
+
+// This allows for no detours, since it can't know which the player will need.
+fn way_home(season: Game) -> Text {
+  if season.is_at_hut() { return "At the hut" }
+  "Hut {season.position.steps_to(season.hut()) * day.step_time}+ min away"
 }
 
 fn key_hints(hints: [(Text, Text)]) {

@@ -91,3 +91,8 @@ test "whatever is pressed, everything fits the screen" (choices: List<u8>, depth
     expect not screen.contains("…")
   }
 }
+
+test "the least time that it would take to get home is shown" {
+  expect screen_after("").contains("At the hut")
+  expect screen_after("llj").contains("Hut 15+ min away")
+}
