@@ -36,10 +36,10 @@ pub fn show() {
     )
     paragraph(
       "Stakes",
-      "are read at dawn. The figure between two is how many centimeters their gap grew. "
-        + "Crevasses open only where that's +5 or more (++ is 10 or more), and run across the "
-        + "stretch, as the hatching does. One row can't feel a sideways pull, so plant several, "
-        + "about three squares apart. The shading is an estimate.",
+      "are read at dawn. The figure between two is how many centimeters their gap grew (++ is "
+        + "10 or more). Ice cracks where it stretches by 5 or more in any direction, and the "
+        + "crevasses run across the stretch, as the hatching does. One row can't feel a sideways "
+        + "pull, so plant several, about three squares apart. The shading is only an estimate.",
     )
     ui.column(() => {
       paragraph(
