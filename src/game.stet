@@ -107,6 +107,16 @@ pub fn Game.walk(edit self, direction: Direction) -> Event {
   // Nobody falls through a square that they took the time to probe.
   claim if succeeds and ahead is some(spot) and (old @probed).has(spot) { result is :walked }
 
+  // Nor is anyone turned back from ice that would bear them, while there's light.
+  claim if ahead is some(spot)
+      and @glacier.terrain.at(spot) is :ice
+      and not is_thin_bridge(@glacier, spot, old @time)
+      and not (old @holes).has(spot)
+      and old @ending is none
+      and old @time + day.step_time <= day.dusk {
+    succeeds
+  }
+
   arrival = @time_after(day.step_time)
   target = @position.next(direction) else fail Refusal.not_ice
   if not @glacier.is_walkable(target) { fail Refusal.not_ice }
