@@ -14,3 +14,23 @@
    never through a square that I've probed.
 6. Every instrument can be reached and serviced, with a safe way home, within one day.
 7. The map shows me nothing that I haven't found out, until the season is over.
+
+## Other rules
+- A square is 20 m wide. The flow is steady and moves the ice about a meter a day at its fastest, so
+  nothing changes square during a season, and readings stay on the map after their stakes are gathered.
+- Ice can crack where a 40 m line grows by 5 cm a day. A crevasse is at least two squares long, and
+  no two lie side by side.
+- A bridge needs 40 cm of snow before noon, 50 from noon, and 10 more each hour, up to 80. The sun
+  doesn't change its thickness. It's judged as a step onto it begins, and never while you stand on it.
+- A step onto a probed bridge that won't hold is refused. A refused action takes no time.
+- A fall costs two hours, or the rest of the daylight, and leaves a hole that can't be crossed. A
+  second fall ends the season.
+- The day runs from 06:00 to 20:00, and a job that wouldn't finish by then is refused.
+- One night may be spent away from the hut. A second ends the season.
+- There are 30 stakes, and the rope reaches 12 squares. A row has five, two squares apart. It leaves
+  out squares that aren't ice, are out of reach, or have already had a stake.
+- Every standing stake is read at dawn, wherever you slept. Aiming a row at a square shows the exact
+  readings that were taken there.
+- Instruments stand on ice that can't crack, at least 15 steps from the hut. Each has a route of at
+  most 40 steps that holds all day and crosses at most four squares of stretching ice.
+- A season isn't saved. The next glacier is the one with the next seed.
