@@ -59,6 +59,22 @@ pub type Game {
   claim every spot, reading in @probed { is_true_snow(@glacier, spot, reading) }
   // The stakes report the very flow that the crevasses were opened by.
   claim every spot, drift in @stakes.readings { @glacier.ice.flow.drift.at(spot) == drift }
+  // No action changes the glacier, so what was true of it at the start still is.
+  claim every method { identical(@glacier, old @glacier) }
+  // Only a night's sleep gives a reading, or brings the next day.
+  claim every method except [sleep] {
+    identical(@stakes.readings, old @stakes.readings) and @today == old @today
+  }
+  // A stake leaves the sledge only by being planted, and comes back only by being gathered.
+  claim every method except [plant, gather] { identical(@stakes.planted, old @stakes.planted) }
+  // Only a step moves the surveyor, or ends in a fall.
+  claim every method except [walk, fall_into] {
+    @position == old @position and identical(@holes, old @holes)
+  }
+  // A probe's reading is never lost, so a square that was probed stays safe.
+  claim every method {
+    every spot, reading in old @probed { @probed.get(spot) == reading }
+  }
 
 spec fn is_true_snow(truth: Glacier, spot: Spot, reading: Snow) -> Bool {
   reading.depth == truth.snow_depth.at(spot) and reading.is_bridge == truth.ice.crevasses.has(spot)
@@ -186,9 +202,6 @@ pub fn Game.plantable(self, row: Row) -> List<Spot> {
 pub fn Game.plant(edit self, row: Row) -> Event {
   claim if fails { identical(self, old self) }
 
-  // A stake says nothing on the day that it's planted.
-  claim @stakes.readings == old @stakes.readings
-
   spots = @plantable(row)
   finish = @time_after(spots.size * day.stake_time)
   if @stakes.carried == 0 { fail Refusal.no_stakes }
@@ -236,6 +249,12 @@ pub fn Game.ending_tonight(self) -> Ending? {
 pub fn Game.sleep(edit self) -> Event {
   claim if @ending is none {
     every spot in @stakes.planted { @stakes.readings.has(spot) }
+  }
+
+  // The old readings are kept, and a new one is from a stake that has stood until the next dawn.
+  claim every spot: Spot {
+    @stakes.readings.get(spot) == (old @stakes.readings).get(spot)
+      or (@stakes.planted.has(spot) and @today == old @today + 1 and @time == day.dawn)
   }
 
   if @ending is not none { fail Refusal.season_over }

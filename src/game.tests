@@ -104,6 +104,26 @@ test "a row of stakes is read the next morning, and not before" {
   expect game.stakes.readings.map((_, drift) => drift.east) == [1000, 1000, 1080, 1080, 1080]
 }
 
+test "no job gives a reading before the night, and an ending gives none either" {
+  var game = Game.new(channel(45))
+  _ = game.plant(row_at(5, 8))
+  _ = game.sleep()
+  first_night = copy game.stakes.readings
+  _ = game.plant(row_at(6, 9))
+  game.march(:east, 6)
+  _ = game.probe(:east)
+  _ = game.service()
+  expect game.gather() == :gathered(5)
+  game.wait_until(day.noon)
+  game.march(:west, 1)
+  expect game.walk(:west) is :fell(_) and game.stakes.readings == first_night
+
+  expect game.sleep() is :bivouacked and game.stakes.readings.size == 10
+  _ = game.plant(row_at(6, 8))
+  _ = game.sleep()
+  expect game.ending == :stranded and game.stakes.readings.size == 10
+}
+
 test "a row leaves out rock, squares beyond the rope, and those that are already measured" {
   var game = Game.new(channel(45))
   crossways = Row { middle: column(3), axis: :north_south }
