@@ -84,6 +84,11 @@ spec fn is_thin_bridge(truth: Glacier, spot: Spot, time: Time) -> Bool {
   truth.ice.crevasses.has(spot) and truth.snow_depth.at(spot) < snow.depth_needed(time)
 }
 
+// The rope sweeps a circle with a radius of 12 squares.
+spec fn is_within_rope(sledge: Spot, spot: Spot) -> Bool {
+  (spot.x - sledge.x).power(2) + (spot.y - sledge.y).power(2) <= 144
+}
+
 pub fn Game.new(take truth: Glacier) -> Game { Game { position: truth.hut, glacier: truth } }
 
 pub fn Game.terrain(self, spot: Spot) -> Terrain { @glacier.terrain.at(spot) }
@@ -185,8 +190,17 @@ pub fn Game.probe(edit self, direction: Direction) -> Event {
 }
 
 pub fn Game.is_in_reach(self, spot: Spot) -> Bool {
+  claim result == is_within_rope(@position, spot)
+
   (dx, dy) = (spot.x - @position.x, spot.y - @position.y)
   dx * dx + dy * dy <= rope_length * rope_length
+}
+
+spec fn Game.needs_stake(self, spot: Spot) -> Bool {
+  @glacier.terrain.at(spot) is :ice
+    and is_within_rope(@position, spot)
+    and not @stakes.planted.has(spot)
+    and not @stakes.readings.has(spot)
 }
 
 // The squares of this row that would get a stake.
@@ -202,6 +216,31 @@ pub fn Game.plantable(self, row: Row) -> List<Spot> {
 pub fn Game.plant(edit self, row: Row) -> Event {
   claim if fails { identical(self, old self) }
 
+  // A stake goes only into unmeasured ice that's in the row and in reach, and none comes out.
+  claim every spot in @stakes.planted {
+    (old @stakes.planted).has(spot) or (row.spots().has(spot) and (old self).needs_stake(spot))
+  }
+
+  claim every spot in old @stakes.planted { @stakes.planted.has(spot) }
+
+  // Every such square gets one, until the sledge is empty.
+  claim if succeeds and @stakes.carried > 0 {
+    every spot in row.spots() { not @needs_stake(spot) }
+  }
+
+  claim if succeeds {
+    result is :planted(count)
+      and @stakes.carried == old @stakes.carried - count
+      and @time == old @time + 2 * count
+  }
+
+  claim if old @stakes.carried > 0
+      and row.spots().any(spot => (old self).needs_stake(spot))
+      and @ending is none
+      and old @time + 10 <= day.dusk {
+    succeeds
+  }
+
   spots = @plantable(row)
   finish = @time_after(spots.size * day.stake_time)
   if @stakes.carried == 0 { fail Refusal.no_stakes }
@@ -212,20 +251,55 @@ pub fn Game.plant(edit self, row: Row) -> Event {
   :planted(spots.size)
 }
 
+spec fn Game.can_recover(self, spot: Spot) -> Bool {
+  @stakes.readings.has(spot) and is_within_rope(@position, spot)
+}
+
 // The stakes within the rope's reach that have been read. Today's stay, to be read tomorrow.
 pub fn Game.gatherable(self) -> List<Spot> {
+  claim every spot: Spot {
+    result.has(spot) == (@stakes.planted.has(spot) and @can_recover(spot))
+  }
+
   @stakes.planted.keys().filter(spot => { @stakes.readings.has(spot) and @is_in_reach(spot) })
 }
 
 pub fn Game.gather(edit self) -> Event {
   claim if fails { identical(self, old self) }
 
+  // Exactly the stakes that have been read and are in reach come out.
+  claim if succeeds {
+    every spot: Spot {
+      @stakes.planted.has(spot)
+        == ((old @stakes.planted).has(spot) and not (old self).can_recover(spot))
+    }
+  }
+
+  claim if succeeds {
+    result is :gathered(count)
+      and @stakes.carried == old @stakes.carried + count
+      and @time == old @time + 2 * count
+  }
+
+  // An hour is enough for all 30.
+  claim every spot in old @stakes.planted {
+    if (old self).can_recover(spot) and @ending is none and old @time + 60 <= day.dusk { succeeds }
+  }
+
   spots = @gatherable()
   finish = @time_after(spots.size * day.stake_time)
   if spots.is_empty() { fail Refusal.nothing_to_gather }
 
   @time = finish
-  for spot in spots { @stakes.pull_up(spot) }
+  for at, spot in spots {
+    invariant every other: Spot {
+      @stakes.planted.has(other)
+        == ((old @stakes.planted).has(other) and not spots[..at].has(other))
+    }
+
+    @stakes.pull_up(spot)
+  }
+
   :gathered(spots.size)
 }
 

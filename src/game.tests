@@ -1,4 +1,4 @@
-import ./samples { channel, column }
+import ./samples { channel, column, still_sheet }
 
 fn Game.march(edit self, direction: Direction, steps: Int) {
   for _ in 0..steps { expect @walk(direction) is :walked }
@@ -152,4 +152,28 @@ test "the stakes run out, and only those within the rope's reach can be recovere
   expect game.gather() == :gathered(10) and game.stakes.carried == 10
   expect game.stakes.planted.all(spot => spot.x <= 10) and game.stakes.readings.size == 30
   expect game.plant(row_at(15, 9)) == :planted(4)
+}
+
+test "a row has five stakes, two squares apart, whichever way it's turned" {
+  game = Game.new(still_sheet())
+  middle = Spot { x: 20, y: 10 }
+  expect game.plantable(Row { middle, axis: :east_west })
+    == [16, 18, 20, 22, 24].map(x => Spot { x, y: 10 })
+  expect game.plantable(Row { middle, axis: :north_south })
+    == [6, 8, 10, 12, 14].map(y => Spot { x: 20, y })
+}
+
+test "the rope reaches 12 squares to the north as well, and less toward a corner" {
+  var game = Game.new(still_sheet())
+  expect game.plantable(row_at(20, 4)) == [Spot { x: 20, y: 4 }]
+  expect game.plant(row_at(20, 3)) fails :nowhere_to_plant
+  expect game.plant(row_at(29, 8)) == :planted(2)  // 5 and 7 east of the hut, but not 9
+  expect game.plant(row_at(10, 8)) == :planted(2)  // 6 and 8 west of it
+  expect game.plant(row_at(20, 4)) == :planted(1)
+
+  // From here, one stake is 11 squares west and 7 north.
+  _ = game.sleep()
+  game.march(:north, 1)
+  game.march(:east, 3)
+  expect game.gather() == :gathered(4) and game.stakes.planted.keys() == [Spot { x: 12, y: 8 }]
 }

@@ -1,4 +1,4 @@
-// A glacier for tests, simple enough to work out by hand.
+// Glaciers for tests, simple enough to work out by hand.
 import random
 import ./crevasses { CrackedIce }
 import ./flow { Drift, Flow }
@@ -26,6 +26,23 @@ pub fn channel(depth: Depth) -> Glacier {
 
 // A square in the hut's row.
 pub fn column(x: grid.Column) -> Spot { Spot { x, y: 8 } }
+
+// The hut in the middle of the south edge of a sheet of ice, which drifts as it's told to.
+pub fn sheet(drift_at: fn(Spot) -> Drift) -> Glacier {
+  var rng = random.new(0)
+  terrain = grid_of(spot => if spot.y < 16 { Terrain.ice } else { Terrain.rock })
+  drift = grid_of(spot => if spot.y < 16 { some(drift_at(spot)) } else { none })
+  Glacier {
+    terrain,
+    ice: CrackedIce.new(Flow { drift }, edit rng),
+    snow_depth: grid_of(_ => 90),
+    hut: Spot { x: 20, y: 16 },
+    sites: [Site { instrument: :radar, spot: Spot { x: 0, y: 0 } }],
+  }
+}
+
+// A sheet that doesn't move, and so has no crevasses.
+pub fn still_sheet() -> Glacier { sheet(_ => Drift { east: 0, south: 0 }) }
 
 fn channel_terrain(spot: Spot) -> Terrain {
   if spot.x == 0 or spot.y is not 8..=9 { :rock } else if spot.x < 30 { :ice } else { :water }

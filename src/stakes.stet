@@ -18,7 +18,7 @@ pub type Stakes {
   pub readonly readings: Map<Spot, Drift> = Map(),
 }
   // Every stake is either on the sledge or in the ice.
-  claim @carried + @planted.size == stake_count
+  claim @carried + @planted.size == 30
 
 pub fn Stakes.new() -> Stakes { Stakes {} }
 
