@@ -75,6 +75,10 @@ pub type Game {
   claim every method {
     every spot, reading in old @probed { @probed.get(spot) == reading }
   }
+  // Nothing can be done once the season is over, so the revealed glacier can't be played on.
+  claim every pub method {
+    if old @ending is not none { fails and identical(self, old self) }
+  }
 
 spec fn is_true_snow(truth: Glacier, spot: Spot, reading: Snow) -> Bool {
   reading.depth == truth.snow_depth.at(spot) and reading.is_bridge == truth.ice.crevasses.has(spot)
@@ -123,14 +127,38 @@ pub fn Game.walk(edit self, direction: Direction) -> Event {
     ahead is some(spot) and (result is :fell(_)) == is_thin_bridge(@glacier, spot, old @time)
   }
 
-  claim if succeeds and result is not :fell(_) { @position == ahead and @holes == old @holes }
+  claim if succeeds and result is not :fell(_) {
+    @position == ahead and @holes == old @holes and @time == old @time + 5
+  }
+
+  // A fall leaves a hole, and takes two hours or the rest of the light. The second is the last.
+  claim if succeeds and result is :fell(found) {
+    ahead is some(spot)
+      and is_true_snow(@glacier, spot, found)
+      and @holes.has(spot)
+      and @position == old @position
+      and @time == min(old @time + 120, 20 * 60)
+      and @ending == if (old @holes).is_empty() { none } else { some(Ending.rope_worn_out) }
+  }
+
+  // No step is onto rock or water, or into a hole.
+  claim if succeeds and ahead is some(spot) {
+    (@glacier.terrain.at(spot) is :ice or spot == @glacier.hut) and not (old @holes).has(spot)
+  }
+
+  // The season is won by stepping into the hut with every instrument serviced.
+  claim if succeeds and result is :walked {
+    is_won = @position == @glacier.hut
+      and every site in @glacier.sites { @serviced.has(site.instrument) }
+    @ending == if is_won { some(Ending.home_safe) } else { none }
+  }
 
   // Nobody falls through a square that they took the time to probe.
   claim if succeeds and ahead is some(spot) and (old @probed).has(spot) { result is :walked }
 
-  // Nor is anyone turned back from ice that would bear them, while there's light.
+  // Nor is anyone turned back from the hut, or from ice that would bear them, while there's light.
   claim if ahead is some(spot)
-      and @glacier.terrain.at(spot) is :ice
+      and (@glacier.terrain.at(spot) is :ice or spot == @glacier.hut)
       and not is_thin_bridge(@glacier, spot, old @time)
       and not (old @holes).has(spot)
       and old @ending is none
@@ -168,6 +196,7 @@ pub fn Game.probe(edit self, direction: Direction) -> Event {
       and result is :probed(reading)
       and is_true_snow(@glacier, spot, reading)
       and @probed.get(spot) == reading
+      and @time == old @time + 60
   }
 
   // Any new square of ice can be probed while there's light for it.
@@ -305,6 +334,23 @@ pub fn Game.gather(edit self) -> Event {
 
 pub fn Game.service(edit self) -> Event {
   claim if fails { identical(self, old self) }
+
+  // It takes an hour, and services just the instrument that the surveyor is standing at.
+  claim if succeeds {
+    result is :serviced(instrument)
+      and @glacier.sites.has(Site { instrument, spot: @position })
+      and @time == old @time + 60
+      and every other: Instrument {
+        @serviced.has(other) == (other == instrument or (old @serviced).has(other))
+      }
+  }
+
+  claim if @site_at(@position) is some(site)
+      and not (old @serviced).has(site.instrument)
+      and @ending is none
+      and old @time + 60 <= 20 * 60 {
+    succeeds
+  }
 
   site = @site_at(@position) else fail Refusal.nothing_to_service
   if @serviced.has(site.instrument) { fail Refusal.nothing_to_service }

@@ -68,6 +68,18 @@ test "the season is won by servicing everything and getting home" {
   expect game.ending == :home_safe
 }
 
+test "coming home with an instrument still waiting doesn't end the season" {
+  sites = [
+    Site { instrument: :radar, spot: column(1) },
+    Site { instrument: :seismometer, spot: column(2) },
+  ]
+  var game = Game.new(Glacier { ..channel(80), sites })
+  game.march(:east, 2)
+  expect game.service() == :serviced(:seismometer)
+  game.march(:west, 2)
+  expect game.ending is none
+}
+
 test "nothing can be done after dusk, and a late fall takes until dark" {
   var game = at_the_crevasse(45)
   game.wait_until(day.dusk - 10)
@@ -85,8 +97,8 @@ test "there's fuel for only one night away from the hut" {
 
 test "the season ends with its last day" {
   var game = Game.new(channel(45))
-  for _ in 1..last_day { _ = game.sleep() }
-  expect game.today == last_day and game.ending is none and game.has_bivouac
+  for _ in 0..4 { _ = game.sleep() }
+  expect game.today == 5 and game.ending is none and game.has_bivouac
   _ = game.sleep()
   expect game.ending == :out_of_days
 }

@@ -9,6 +9,14 @@ pub data Snow { depth: Depth, is_bridge: Bool }
 
 // The sun softens the snow without thinning it, so a probe's reading never goes out of date.
 pub fn depth_needed(time: Time) -> Depth {
+  claim result == match time / 60 {
+    12 => 50
+    13 => 60
+    14 => 70
+    15..=20 => 80
+    else => 40
+  }
+
   if time < noon { 40 } else { min(50 + (time - noon) / hour * 10, 80) }
 }
 
