@@ -1,5 +1,6 @@
+import ./flow { Drift }
 import ./grid { grid_of }
-import ./samples { channel, column }
+import ./samples { channel, column, sheet }
 import ./stakes { Row }
 
 fn drawn(season: Game) -> Frame {
@@ -12,6 +13,9 @@ fn drawn(season: Game) -> Frame {
 fn hut_row(season: Game) -> Text {
   drawn(season).text().lines()[8].char_list()[..20].map(char => "{char}").join("")
 }
+
+// The first character of a square.
+fn symbol(lines: [Str], spot: Spot) -> Char { lines[spot.y].char_list().get(2 * spot.x) else ' ' }
 
 test "the map shows tracks, probes and stakes, and the gaps' growth the next day" {
   var season = Game.new(channel(55))
@@ -42,3 +46,70 @@ test "neither the characters nor the colors give away what's under the snow" {
 }
 
 expect [-100, -99, -9, 49, 50, 100].map(gap_label) == ["--", "-9", "±0", "+4", "+5", "++"]
+
+// Two rows of stakes, two squares apart, on the morning after they were planted.
+fn surveyed(take truth: Glacier) -> Game {
+  var season = Game.new(truth)
+  for y in [10, 12] {
+    _ = season.plant(Row { middle: Spot { x: 20, y }, axis: :east_west })
+  }
+
+  _ = season.sleep()
+  season
+}
+
+test "the hatching runs across the pull, both as estimated and as revealed" {
+  // The ice is pulled apart along a line that goes this far right and down on the screen. It
+  // stretches by 8 cm along that line, and by at most 4 along any other.
+  (right, down, expected) = each((1, 0, '│'), (0, 1, '─'), (1, 1, '/'), (1, -1, '\\'))
+  var season = surveyed(sheet(spot => {
+    speed = 40 * (spot.x * right + spot.y * down) / (right * right + down * down)
+    Drift { east: i32(speed * right), south: i32(speed * down) }
+  }))
+
+  expect symbol(drawn(season).text().lines(), Spot { x: 21, y: 9 }) == expected
+  while season.ending is none { _ = season.sleep() }
+  revealed = drawn(season).text()
+  expect ['│', '─', '/', '\\'].filter(mark => revealed.contains("{mark}")) == [expected]
+}
+
+test "a revealed map shows just the true crevasses, each with its sides drifting apart" {
+  truth = Glacier.new(each(0, 1, 2))
+  var season = Game.new(truth)
+  while season.ending is none { _ = season.sleep() }
+  picture = drawn(season).text()
+  lines = picture.lines()
+  for spot in grid.spots {
+    (right, down) = match symbol(lines, spot) {
+      '│' => (1, 0)
+      '─' => (0, 1)
+      '/' => (1, 1)
+      '\\' => (1, -1)
+      else => (0, 0)
+    }
+
+    expect truth.ice.crevasses.has(spot) == ((right, down) != (0, 0))
+    if not truth.ice.crevasses.has(spot) { continue }
+    expect truth.ice.flow.drift.at(Spot { x: spot.x - right, y: spot.y - down }) is some(one)
+      and truth.ice.flow.drift.at(Spot { x: spot.x + right, y: spot.y + down }) is some(other)
+      and (other.east - one.east) * right + (other.south - one.south) * down >= 50
+  }
+}
+
+test "the figure between two stakes is their gap's growth, down the map as well as across it" {
+  (per_row, figure) = each((15, "+3"), (-20, "-4"))
+  season = surveyed(sheet(spot => Drift { east: i32(10 * spot.x), south: i32(per_row * spot.y) }))
+  picture = drawn(season).text()
+  expect picture.lines()[10].contains("¶+2 ¶+2 ¶")
+  expect picture.lines()[11].char_list()[40..42] == figure.char_list()
+}
+
+test "ice that moves as one is calm between two rows, and unsure along just one" {
+  truth = sheet(_ => Drift { east: 700, south: -200 })
+  expect symbol(drawn(surveyed(truth)).text().lines(), Spot { x: 21, y: 9 }) == '.'
+
+  var season = Game.new(truth)
+  _ = season.plant(Row { middle: Spot { x: 20, y: 10 }, axis: :east_west })
+  _ = season.sleep()
+  expect symbol(drawn(season).text().lines(), Spot { x: 21, y: 9 }) == '?'
+}

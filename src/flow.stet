@@ -20,6 +20,11 @@ pub fn Flow.stretch(self, spot: Spot, axis: Axis) -> Int? {
 
 // The stretch between two points that are two squares apart along `axis`.
 pub fn stretch_between(behind: Drift, ahead: Drift, axis: Axis) -> Int {
+  // It's their relative drift along the line, scaled down on a diagonal, which is longer than 40 m.
+  claim result
+    == ((ahead.east - behind.east) * axis.dx + (ahead.south - behind.south) * axis.dy)
+      / (axis.dx * axis.dx + axis.dy * axis.dy)
+
   east = Int(ahead.east) - behind.east
   south = Int(ahead.south) - behind.south
   match axis {

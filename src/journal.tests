@@ -1,0 +1,19 @@
+import ./flow { Drift }
+import ./samples { sheet }
+import ./stakes { Row }
+
+// What's said of a stake that has stood for a night on ice with this drift.
+fn reading(east: i32, south: i32) -> Text? {
+  middle = Spot { x: 20, y: 10 }
+  var season = Game.new(sheet(_ => Drift { east, south }))
+  _ = season.plant(Row { middle, axis: :east_west })
+  expect of_square(season, middle) is none
+  _ = season.sleep()
+  of_square(season, middle)
+}
+
+test "a stake's reading gives its drift to the millimeter, and the way that it went" {
+  expect reading(1234, 56) == "A stake here moved 123.4 cm east and 5.6 cm south in a day."
+  expect reading(1234, -56) == "A stake here moved 123.4 cm east and 5.6 cm north in a day."
+  expect reading(-7, -1) == "A stake here moved 0.7 cm west and 0.1 cm north in a day."
+}
