@@ -38,15 +38,16 @@ pub fn App.act(edit self, action: fn(edit Game) -> Event fails Refusal) {
   @message = journal.of_event(@season, event)
 }
 
-pub fn App.start_aiming(edit self) {
-  @mode = :aiming(Row { middle: @season.position, axis: :east_west })
-  @message = journal.aiming_advice
-}
+pub fn App.start_aiming(edit self) { @aim(Row { middle: @season.position, axis: :east_west }) }
 
 pub fn App.move_row(edit self, row: Row, direction: Direction) {
   middle = row.middle.next(direction) else return
-  @mode = :aiming(Row { ..row, middle })
-  @message = journal.of_square(@season, middle) else journal.aiming_advice
+  @aim(Row { ..row, middle })
+}
+
+fn App.aim(edit self, row: Row) {
+  @mode = :aiming(row)
+  @message = journal.of_square(@season, row.middle) else journal.aiming_advice
 }
 
 pub fn App.stop_aiming(edit self) {

@@ -113,3 +113,21 @@ test "ice that moves as one is calm between two rows, and unsure along just one"
   _ = season.sleep()
   expect symbol(drawn(season).text().lines(), Spot { x: 21, y: 9 }) == '?'
 }
+
+test "a probed bridge is blue if it holds all day, amber if it holds for now, and otherwise red" {
+  (blue, amber, red) = (Color.numbered(117), Color.numbered(214), Color.numbered(160))
+  expect [80, 79, 50, 49].map(
+    depth => bridge(Snow { depth: snow.Depth(depth), is_bridge: true }, day.noon).style.background
+  ) == [blue, amber, amber, red]
+
+  // The map goes by the time that it is now.
+  var season = Game.new(channel(45))
+  for _ in 0..3 { _ = season.walk(:east) }
+  _ = season.probe(:east)
+  expect square(season, column(4), none) == tile("45", ink, amber)
+  while season.time < day.noon {
+    _ = season.walk(if season.position.x == 3 { :west } else { :east })
+  }
+
+  expect square(season, column(4), none) == tile("45", white, red)
+}

@@ -17,3 +17,16 @@ test "a stake's reading gives its drift to the millimeter, and the way that it w
   expect reading(1234, -56) == "A stake here moved 123.4 cm east and 5.6 cm north in a day."
   expect reading(-7, -1) == "A stake here moved 0.7 cm west and 0.1 cm north in a day."
 }
+
+test "a bridge's outlook says when it will fail, or when it did" {
+  (depth, now, outlook) = each(
+    (80, 19 * 60, "will hold all day"),
+    (79, 15 * 60 - 1, "will hold until 15:00"),
+    (79, 15 * 60, "holds only before 15:00"),
+    (40, 6 * 60, "will hold until 12:00"),
+    (39, 6 * 60, "is too thin at any hour"),
+  )
+
+  expect of_snow(Snow { depth, is_bridge: true }, now)
+    == "{depth} cm of snow, and then air: a crevasse. The bridge {outlook}."
+}

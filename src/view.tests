@@ -1,20 +1,30 @@
 // A Session runs the view with no terminal.
-import ./samples { channel }
+import ./glacier { Glacier }
+import ./grid { Spot }
+import ./notebook
+import ./samples { channel, still_sheet }
 
 const right = "\x1b[C"
 
-fn on_channel(depth: snow.Depth) -> App {
-  App { seed: 0, season: Game.new(channel(depth)), strains: grid.grid_of(_ => none) }
+fn on(take truth: Glacier) -> App {
+  App { seed: 0, season: Game.new(truth), strains: grid.grid_of(_ => none) }
 }
+
+fn on_channel(depth: snow.Depth) -> App { on(channel(depth)) }
 
 fn render(edit session: ui.Session, edit state: App) -> Text {
   session.render((edit provider) => with ui.View = edit provider { show(edit state) }).text()
 }
 
-fn screen_after(keys: Str, depth: snow.Depth = 55, size: (Int, Int) = (80, 24)) -> Text {
-  var state = on_channel(depth), session = ui.Session.new(size)
+fn press(edit state: App, keys: Str, size: (Int, Int) = (80, 24)) -> Text {
+  var session = ui.Session.new(size)
   session.send_keys(keys, uses_alt: false)
   render(edit session, edit state)
+}
+
+fn screen_after(keys: Str, depth: snow.Depth = 55, size: (Int, Int) = (80, 24)) -> Text {
+  var state = on_channel(depth)
+  press(edit state, keys, size)
 }
 
 test "a probe says how thick the snow is, and how long a bridge will hold" {
@@ -24,9 +34,36 @@ test "a probe says how thick the snow is, and how long a bridge will hold" {
   expect screen_after("llldl", depth: 20).contains("You stop short. 20 cm")
 }
 
+test "each key probes or walks its own way, and the probe reports that square" {
+  (probe, letter, arrow, x, y, depth) = each(
+    ("w", "k", "\x1b[A", 20, 13, 53),
+    ("a", "h", "\x1b[D", 19, 14, 44),
+    ("s", "j", "\x1b[B", 20, 15, 55),
+    ("d", "l", right, 21, 14, 64),
+  )
+
+  // Near the hut, no two squares have the same depth.
+  snow_depth = grid.grid_of(spot => snow.Depth(50 + 10 * (spot.x.clamp(16, 24) - 20) + spot.y % 10))
+  var state = on(Glacier { ..still_sheet(), snow_depth })
+  expect press(edit state, "kk{probe}").contains("{depth} cm of snow, on solid ice.")
+  screen = press(edit state, each(letter, arrow))
+  expect screen.lines()[1 + y].char_list()[2 * x] == '@'
+}
+
+test "the header says what a bridge needs at this hour" {
+  morning = screen_after("{"lh".repeat(35)}l")
+  expect morning.contains("11:55") and morning.contains("Frozen: a bridge needs 40 cm")
+  afternoon = screen_after("lh".repeat(36))
+  expect afternoon.contains("12:00") and afternoon.contains("Thawing: a bridge needs 50 cm")
+}
+
 test "a season can be won, and the next one begun" {
   expect screen_after("llllllehhhhhh").contains("Home safe on day 1")
   expect screen_after("llllllehhhhhhn").contains("Fresh snow")
+
+  var state = on_channel(55)
+  _ = press(edit state, "llllllehhhhhhn")
+  expect state.seed == 1 and state.season.sites() == Glacier.new(1).sites
 }
 
 test "a fall frays the rope, and another ends the season" {
@@ -58,6 +95,23 @@ test "a row is aimed, planted, read and gathered" {
 test "aiming at a square gives the readings that were taken there" {
   expect screen_after("rlllll rz rlllll").contains("moved 108.0 cm east and 0.0 cm south")
   expect screen_after("drl").contains("55 cm of snow")
+}
+
+test "the readings are given for the square that the aim starts on, too" {
+  expect screen_after("lr rzy r").contains("moved 100.0 cm east")
+  expect screen_after("dlr").contains("55 cm of snow")
+  expect screen_after("lr").contains("Roped to the sledge")
+}
+
+test "the shading is worked out afresh at every dawn" {
+  var state = on(still_sheet())
+  for _ in 0..4 {
+    _ = press(edit state, "r{"k".repeat(2 * state.season.today)} rz ")
+    expect state.strains
+      == grid.grid_of(spot => notebook.strain(state.season.stakes.readings, spot))
+  }
+
+  expect state.season.stakes.readings.size == 20
 }
 
 test "at dawn the stakes are seen to drift, and those astride the crevasse draw apart" {
