@@ -19,6 +19,10 @@ spec fn runs_across_stretch(flow: Flow, spot: Spot, run: Axis) -> Bool {
   stretch >= 50 and every axis: Axis { (flow.stretch(spot, axis) else 0) <= stretch }
 }
 
+pub spec fn can_crack(flow: Flow, spot: Spot) -> Bool {
+  any axis: Axis { (flow.stretch(spot, axis) else 0) >= 50 }
+}
+
 claim every axis: Axis { axis.dx * across(axis).dx + axis.dy * across(axis).dy == 0 }
 
 // No crevasse can hide between two stakes whose gap holds steady or closes.
@@ -36,6 +40,7 @@ pub proof fn sides_drift_apart(ice: CrackedIce, spot: Spot, run: Axis) {
 // The way that a crevasse would run through this square, or none if the ice here can't crack.
 pub fn crack_line(flow: Flow, spot: Spot) -> Axis? {
   claim if result is some(run) { runs_across_stretch(flow, spot, run) }
+  claim (result is not none) == can_crack(flow, spot)
 
   var run: Axis? = none, greatest = breaking_stretch - 1
   for axis in Axis.all {
@@ -49,6 +54,8 @@ pub fn crack_line(flow: Flow, spot: Spot) -> Axis? {
 }
 
 pub fn CrackedIce.new(take flow: Flow, edit rng: Rng) -> CrackedIce {
+  claim identical(result.flow, old flow)
+
   var ice = CrackedIce { flow, crevasses: Map() }
   for flaw in rng.sample(grid.spots, grid.spots.size) {
     if ice.is_relieved(flaw) { continue }

@@ -34,3 +34,46 @@ test "most squares of a crevasse lead on to another, so a player can follow it" 
 
   expect continued * 100 > ice.crevasses.size * 75
 }
+
+// Whether the crevasse runs from one of these squares straight into the other. It may bend there.
+fn is_joined(ice: CrackedIce, one: Spot, other: Spot) -> Bool {
+  step = (other.x - one.x, other.y - one.y)
+  [ice.crevasses[one], ice.crevasses[other]].any(run => {
+    step == (run.dx, run.dy) or step == (-run.dx, -run.dy)
+  })
+}
+
+fn expect_separate_lines(ice: CrackedIce) {
+  expect not ice.crevasses.is_empty()
+  for spot, _ in ice.crevasses {
+    expect ice.crevasses.any((other, _) => is_joined(ice, spot, other))
+    expect ice.crevasses.all((other, _) => spot.steps_to(other) != 1 or is_joined(ice, spot, other))
+  }
+}
+
+test "a crevasse is at least two squares long, and shares no side with another" {
+  set_time_limit(120s)
+  for seed in 0..50 {
+    var rng = random.new(seed)
+    expect_separate_lines(CrackedIce.new(Flow.new(Valley.new(edit rng)), edit rng))
+  }
+}
+
+test "that holds even where all of the ice is breaking" {
+  (per_column, per_row) = each((25, 0), (0, 50), (0, -50))
+  expect_separate_lines(cracked(per_column, per_row))
+}
+
+test "a lone square of stretching ice stays whole" {
+  var rng = random.new(1)
+  drift = grid_of(spot => {
+    if spot.y == 8 {
+      some(Drift { east: i32(40 * (spot.x - 4).sign()), south: 0 })
+    } else {
+      none
+    }
+  })
+
+  ice = CrackedIce.new(Flow { drift }, edit rng)
+  expect crack_line(ice.flow, Spot { x: 4, y: 8 }) == :north_south and ice.crevasses.is_empty()
+}
