@@ -9,7 +9,9 @@ pub type Row = Int where 0 <= it < height
 pub data Spot { x: Column, y: Row }
 
 // Every square, in reading order.
-pub const spots: List<Spot> = List.filled_by(square_count, i => Spot { x: i % width, y: i / width })
+pub const spots: List<Spot> = List.filled_by(square_count, i => nth_spot(i))
+
+fn nth_spot(index: Int) -> Spot { Spot { x: index % width, y: index / width } }
 
 // The ways that the surveyor can go. None is diagonal, so a diagonal crevasse has no gaps.
 pub table Direction | dx: Int | dy: Int {
@@ -41,7 +43,11 @@ pub fn Spot.offset(self, dx: Int, dy: Int) -> Spot? {
 
 pub fn Spot.next(self, direction: Direction) -> Spot? { @offset(direction.dx, direction.dy) }
 
-pub fn Spot.neighbors(self) -> List<Spot> { Direction.all.filter_map(way => @next(way)) }
+pub fn Spot.neighbors(self) -> List<Spot> {
+  claim every other in result { (other.x - @x).abs() + (other.y - @y).abs() == 1 }
+
+  Direction.all.filter_map(way => @next(way))
+}
 
 pub fn Spot.steps_to(self, other: Spot) -> Int { (@x - other.x).abs() + (@y - other.y).abs() }
 
@@ -49,7 +55,7 @@ pub fn Spot.steps_to(self, other: Spot) -> Int { (@x - other.x).abs() + (@y - ot
 pub type Grid<T> { cells: List<T> } where cells.size == square_count
 
 pub fn grid_of<T>(value_at: fn(Spot) -> T) -> Grid<T> {
-  Grid { cells: spots.map(spot => value_at(spot)) }
+  Grid { cells: List.filled_by(square_count, i => value_at(nth_spot(i))) }
 }
 
 pub fn Grid.at(self, spot: Spot) -> read T { @cells[spot.y * width + spot.x] }
