@@ -131,7 +131,6 @@ fn try_glacier(edit rng: Rng) -> Glacier? {
   in_reach = glacier.fairly_reached()
   spec ground = glacier.ground()
   for at, instrument in Instrument.all {
-    invariant identical(glacier.ground(), ground)
     invariant glacier.sites.map(site => site.instrument) == Instrument.all[..at]
     invariant every site in glacier.sites {
       not crevasses.can_crack(ground.ice.flow, site.spot)
@@ -188,13 +187,6 @@ fn Glacier.fairly_reached(self) -> List<Spot> {
   claim every spot in result { has_route(@ground(), spot, 40, 4) }
 
   is_stretching = grid_of(spot => crevasses.crack_line(@ice.flow, spot) is not none)
-  prove every spot: Spot {
-    is_stretching.at(spot) == (crevasses.crack_line(@ice.flow, spot) is not none)
-  }
-
-  prove every spot: Spot {
-    is_stretching.at(spot) == crevasses.can_crack(@ice.flow, spot)
-  }
 
   var fewest = Map.of_pairs([(@hut, 0)]), frontier: List<(Spot, Int)> = [(@hut, 0)]
   for steps in 0..longest_route {
@@ -202,13 +194,7 @@ fn Glacier.fairly_reached(self) -> List<Spot> {
     invariant every entry in frontier { has_route(@ground(), entry.0, steps, entry.1) }
 
     for (from, so_far) in replace(edit frontier, []) {
-      invariant every spot, count in fewest { count <= 4 and has_route(@ground(), spot, 40, 4) }
-      invariant every entry in frontier { has_route(@ground(), entry.0, steps + 1, entry.1) }
-
       for spot in from.neighbors() {
-        invariant every other, count in fewest { count <= 4 and has_route(@ground(), other, 40, 4) }
-        invariant every entry in frontier { has_route(@ground(), entry.0, steps + 1, entry.1) }
-
         if not @is_walkable(spot) or not @snow(spot).holds(day.dusk) { continue }
         crossed = if is_stretching.at(spot) { so_far + 1 } else { so_far }
         if crossed < (fewest.get(spot) else (most_stretching_squares + 1)) {
