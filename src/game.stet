@@ -1,5 +1,7 @@
 // One season's rules. The glacier is private to this module, so the screen can show only what the
 // surveyor has found out.
+part secrecy
+
 import ./day { Time }
 import ./glacier { Glacier, Instrument, Site }
 import ./grid { Direction, Spot }
@@ -276,7 +278,7 @@ pub fn Game.plant(edit self, row: Row) -> Event {
   if spots.is_empty() { fail Refusal.nowhere_to_plant }
 
   @time = finish
-  for spot in spots { @stakes.plant(spot) }
+  @stakes.plant(spots)
   :planted(spots.size)
 }
 
@@ -320,15 +322,7 @@ pub fn Game.gather(edit self) -> Event {
   if spots.is_empty() { fail Refusal.nothing_to_gather }
 
   @time = finish
-  for at, spot in spots {
-    invariant every other: Spot {
-      @stakes.planted.has(other)
-        == ((old @stakes.planted).has(other) and not spots[..at].has(other))
-    }
-
-    @stakes.pull_up(spot)
-  }
-
+  @stakes.pull_up(spots)
   :gathered(spots.size)
 }
 

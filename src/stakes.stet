@@ -27,14 +27,28 @@ pub fn Stakes.is_needed_at(self, spot: Spot) -> Bool {
   not @planted.has(spot) and not @readings.has(spot)
 }
 
-pub fn Stakes.plant(edit self, spot: Spot) {
+pub fn Stakes.plant(edit self, spots: [Spot]) {
+  for spot in spots { @plant_one(spot) }
+}
+
+fn Stakes.plant_one(edit self, spot: Spot) {
   require @carried > 0 and not @planted.has(spot)
 
   @carried -= 1
   @planted.add(spot)
 }
 
-pub fn Stakes.pull_up(edit self, spot: Spot) {
+pub fn Stakes.pull_up(edit self, spots: [Spot]) {
+  for at, spot in spots {
+    invariant every other: Spot {
+      @planted.has(other) == ((old @planted).has(other) and not spots[..at].has(other))
+    }
+
+    @pull_up_one(spot)
+  }
+}
+
+fn Stakes.pull_up_one(edit self, spot: Spot) {
   require @planted.has(spot)
 
   @carried += 1
@@ -48,7 +62,14 @@ pub fn Stakes.measure(edit self, ice: Flow) {
     @planted.has(spot) or @readings.get(spot) == (old @readings).get(spot)
   }
 
-  for spot in @planted {
-    @readings[spot] = ice.drift.at(spot) else panic("a stake is off the ice")
-  }
+  @record(@sight(ice))
+}
+
+// This is all that the stakes learn of the flow.
+pub fn Stakes.sight(self, ice: Flow) -> List<(Spot, Drift?)> {
+  @planted.keys().map(spot => (spot, ice.drift.at(spot)))
+}
+
+fn Stakes.record(edit self, sightings: [(Spot, Drift?)]) {
+  for (spot, drift) in sightings { @readings[spot] = drift else panic("a stake is off the ice") }
 }
