@@ -1,0 +1,138 @@
+// Plays the same keys on two glaciers that agree on little but what the surveyor finds out. Until
+// the season ends, the two screens have to match in every character and color.
+import random { Rng }
+import extra/term_ui as ui
+import extra/tui { Run }
+import ./app { App }
+import ./crevasses { CrackedIce }
+import ./flow { Drift, Flow }
+import ./game { Game }
+import ./glacier { Glacier, Site }
+import ./grid { Direction, Spot, grid_of }
+import ./snow { Depth }
+import ./view
+
+const walk_keys = "kjhl"  // in the order of Direction.all
+const probe_keys = "wsad"
+
+// Both are planted from the hut, so the squares that get a stake don't depend on the crevasses.
+const first_rows = "rkk kkk tllll r"
+const second_rows = "rkkkhhh kkk r"
+
+type World { truth: Glacier, state: App, session: ui.Session }
+
+fn World.new(truth: Glacier) -> World {
+  state = App { seed: 0, season: Game.new(truth), strains: grid_of(_ => none) }
+  World { truth, state, session: ui.Session.new((80, 24)) }
+}
+
+fn World.screen_after(edit self, keys: Str) -> List<List<Run>> {
+  @session.send_keys(keys, uses_alt: false)
+  @session.advance(90ms)
+  @session.render((edit provider) => with ui.View = edit provider { view.show(edit @state) }).runs()
+}
+
+// A real glacier, with an instrument moved next to the hut so that it gets serviced.
+fn original(seed: u32) -> Glacier {
+  var truth = Glacier.new(seed)
+  truth.sites[0] = Site { ..truth.sites[0], spot: Spot { ..truth.hut, y: truth.hut.y - 1 } }
+  truth
+}
+
+// Its drift differs wherever no stake is read, which opens other crevasses. Half of its snow does.
+fn disguised(truth: Glacier, edit rng: Rng) -> Glacier {
+  var rehearsal = World.new(truth)
+  _ = rehearsal.screen_after("{first_rows}z {second_rows}")
+  drift = grid_of(spot => {
+    real = truth.ice.flow.drift.at(spot) else return none
+    if rehearsal.state.season.stakes.planted.has(spot) { return real }
+    Drift {
+      east: real.east + i32(rng.between(1, 150)),
+      south: real.south - i32(rng.between(1, 150)),
+    }
+  })
+
+  snow_depth = grid_of(spot => {
+    if rng.chance(0.5) { truth.snow_depth.at(spot) } else { Depth(rng.between(60, 99)) }
+  })
+
+  Glacier { ..truth, ice: CrackedIce.new(Flow { drift }, edit rng), snow_depth }
+}
+
+// What the play has come across, to show that the test gets as far as it should.
+type Seen { hidden_bridges: Set<Direction> = Set(), probed_bridges: Int = 0, falls: Int = 0 }
+
+type Twins { one: World, other: World }
+
+fn Twins.press(edit self, keys: Str) {
+  for key in keys.chars {
+    expect @one.screen_after("{key}") == @other.screen_after("{key}")
+  }
+}
+
+// Takes a step or probes, unless that would rightly tell the glaciers apart, or end the season.
+fn Twins.explore(edit self, direction: Direction, is_probe: Bool, edit seen: Seen) {
+  season = copy @one.state.season
+  ahead = season.position.next(direction) else return
+  (real, fake) = (@one.truth.snow(ahead), @other.truth.snow(ahead))
+  gives_way = not is_probe and not (real.holds(season.time) and fake.holds(season.time))
+  if (is_probe or gives_way) and real != fake { return }
+  if gives_way and not season.holes.is_empty() { return }
+
+  keys = if is_probe { probe_keys } else { walk_keys }
+  @press(keys[Int(direction)..Int(direction) + 1])
+  if real.is_bridge != fake.is_bridge and @one.state.season.position == ahead {
+    seen.hidden_bridges.add(direction)
+  }
+}
+
+fn Twins.wander(edit self, edit rng: Rng, edit seen: Seen) {
+  for _ in 0..60 {
+    // North comes up twice as often, to get away from the valley's wall.
+    @explore(Direction.all[rng.below(5) % 4], rng.chance(0.2), edit seen)
+  }
+}
+
+// A key that does nothing still lets the time-lapse move on by an hour.
+fn Twins.watch(edit self) {
+  expect @one.state.mode is :watching(_)
+  @press(".".repeat(25))
+  expect @one.state.mode == :watching(24)
+  @press(" ")
+}
+
+fn play_both(seed: u32, edit seen: Seen) {
+  var rng = random.new(seed)
+  truth = original(seed)
+  var twins = Twins { one: World.new(truth), other: World.new(disguised(truth, edit rng)) }
+  twins.press("? v{first_rows}gz")
+  twins.watch()
+  twins.press("{second_rows}ke")
+  twins.wander(edit rng, edit seen)
+  twins.press(if twins.one.state.season.is_at_hut() { "qnz" } else { "qnzy" })
+  twins.watch()
+
+  // These rows are never read, and the aim passes over tracks, stakes and untouched snow.
+  twins.press("grk kl thhjj jjlr")
+  twins.wander(edit rng, edit seen)
+
+  season = twins.one.state.season
+  expect season.today == 3 and season.ending is none and season.serviced.size == 1
+  seen.falls += season.holes.size
+  seen.probed_bridges += season.probed.count((_, found) => found.is_bridge)
+}
+
+test "no screen gives away what the surveyor hasn't found out" {
+  set_time_limit(120s)
+  var seen = Seen {}
+  for seed in 0..12 { play_both(u32(seed), edit seen) }
+  expect seen.hidden_bridges.size == 4 and seen.probed_bridges > 0 and seen.falls > 0
+}
+
+test "the twins can be told apart once the season is over" {
+  var rng = random.new(0)
+  truth = original(0)
+  var one = World.new(truth), other = World.new(disguised(truth, edit rng))
+  expect one.screen_after("zzzzz") == other.screen_after("zzzzz")
+  expect one.screen_after("y") != other.screen_after("y")
+}
