@@ -4,6 +4,11 @@
 - SPEC.md doesn't say how a row of stakes gets onto ice that nobody has probed. If planting were as
   risky as walking, stakes could only describe ground already crossed. So the surveyor leaves the
   heavy sledge as an anchor and skis out on a rope, which is safe and says nothing about the snow.
+- SPEC.md doesn't say how far "calm" can be trusted. About 2% of the calm squares in a day's survey
+  hide a crevasse, and about half of such surveys have one, most often outside the stakes or between
+  rows four apart. Shading only squares that are ringed by close, steady stakes brings that to about
+  0.6%, but leaves so little calm ice that the computer surveyor wins 45% of seasons and not 54%. So
+  the shading is unchanged. Should it be stricter, with more stakes or days to make up for that?
 
 ## Rules that must always hold
 1. A crevasse lies only where the ice is stretching, and runs across that stretch.

@@ -50,8 +50,11 @@ A good start is to plant rows three squares apart, between the hut and the instr
 - The flow behaves like ice: it stretches above an icefall, and shears along the walls.
 - Each instrument can be serviced in a day trip without a fall.
 - Stakes can be planted and recovered only within the rope's reach.
-- The shading is a good estimate. With rows three squares apart, under 1% of calm squares hide a
-  crevasse.
+- The shading is an estimate, and calm ice isn't safe ice. After one day's survey, with three or
+  more lines of stakes three squares apart, fewer than 1 in 40 calm squares hide a crevasse. With
+  lines four apart, only two lines, or scattered rows, it's fewer than 1 in 25. More than 1 in 4
+  hatched squares do. These are averages over 100 glaciers, for eight ways of planting up to 30
+  stakes, and one glacier can be worse.
 - Stakes pay. A simple computer player wins most seasons with them, and few by probing or luck alone.
 - The endings, the keys and the screen, including that it shows readings faithfully and gives
   nothing else away.

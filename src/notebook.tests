@@ -1,4 +1,7 @@
+import random
+import ./game { Game }
 import ./glacier { Glacier }
+import ./stakes { Row }
 
 // Readings along these rows, on ice whose eastward speed grows with each square east and south.
 fn read_rows(rows: [Int], per_column: Int, per_row: Int) -> Map<Spot, Drift> {
@@ -33,7 +36,7 @@ test "nothing is said of ice that's away from the stakes" {
   expect strain(Map(), between_stakes) is none
 }
 
-test "on real glaciers, crevasses are rare in calm ice and common in breaking ice" {
+test "with the whole glacier staked, crevasses are rare in calm ice and common in breaking ice" {
   var calm = List<Bool>(), breaking = List<Bool>(), right_way = 0
   for seed in 0..30 {
     ice = Glacier.new(u32(seed)).ice
@@ -54,4 +57,71 @@ test "on real glaciers, crevasses are rare in calm ice and common in breaking ic
   found = breaking.count(is_cracked => is_cracked)
   expect calm.size > 3000 and calm.count(is_cracked => is_cracked) * 100 < calm.size
   expect found * 4 > breaking.size and right_way * 100 > found * 80
+}
+
+// A row, and how many squares east and north of the sledge its middle is.
+type Aim { east: Int, north: Int, axis: Axis }
+
+// Two rows end to end on each of these lines.
+fn lines_along(norths: [Int]) -> List<Aim> {
+  norths.flat_map(north => [-5, 5].map(east => Aim { east, north, axis: :east_west }))
+}
+
+// Six rows side by side, across the valley.
+fn rows_across(gap: Int) -> List<Aim> {
+  List.filled_by(6, i => Aim { east: gap * (i - 2) - 1, north: 6, axis: :north_south })
+}
+
+type Survey { calm: Int = 0, cracked_calm: Int = 0, breaking: Int = 0, cracked_breaking: Int = 0 }
+
+// Plants by the game's own rules, sleeps, and counts the crevasses under the morning's shading.
+fn Survey.add(edit self, truth: Glacier, aims: [Aim]) {
+  var season = Game.new(truth)
+  for aim in aims {
+    middle = truth.hut.offset(aim.east, -aim.north) else continue
+    _ = season.plant(Row { middle, axis: aim.axis }) catch :nowhere_to_plant { continue }
+  }
+
+  _ = season.sleep()
+  for spot in grid.spots.filter(spot => truth.terrain.at(spot) is :ice) {
+    cracked = Int(truth.ice.crevasses.has(spot))
+    match strain(season.stakes.readings, spot) {
+      some(:calm) => (@calm, @cracked_calm) = (@calm + 1, @cracked_calm + cracked)
+      some(:breaking(_)) =>
+        (@breaking, @cracked_breaking) = (@breaking + 1, @cracked_breaking + cracked)
+      some(:doubtful) | none => {}
+    }
+  }
+}
+
+test "one day's survey finds calm ice, and a crevasse under it is as rare as README.md says" {
+  set_time_limit(120s)
+  var rng = random.new(0), close = List.filled(3, Survey {}), sparse = List.filled(5, Survey {})
+  for seed in 0..100 {
+    truth = Glacier.new(u32(seed))
+    scattered = List.filled_by(6, _ => Aim {
+      east: rng.between(-8, 8),
+      north: rng.between(1, 10),
+      axis: if rng.chance(0.5) { :east_west } else { :north_south },
+    })
+
+    // Starting a season at an instrument stands in for walking there.
+    from_site = Glacier { ..truth, hut: truth.sites[seed % 4].spot }
+    close[0].add(truth, lines_along([2, 5, 8]))
+    close[1].add(truth, rows_across(3))
+    close[2].add(from_site, lines_along([-3, 0, 3]))
+    sparse[0].add(truth, lines_along([2, 6, 10]))
+    sparse[1].add(truth, rows_across(4))
+    sparse[2].add(from_site, lines_along([-4, 0, 4]))
+    sparse[3].add(truth, lines_along([3, 6]))
+    sparse[4].add(truth, scattered)
+  }
+
+  for survey in close { expect survey.cracked_calm * 40 < survey.calm }
+  for survey in sparse { expect survey.cracked_calm * 25 < survey.calm }
+
+  // Shading that never said calm would meet those limits too.
+  for survey in close + sparse {
+    expect survey.calm > 25 * 100 and survey.cracked_breaking * 4 > survey.breaking
+  }
 }
