@@ -198,7 +198,6 @@ fn Glacier.fairly_reached(self) -> List<Spot> {
         if not @is_walkable(spot) or not @snow(spot).holds(day.dusk) { continue }
         crossed = if is_stretching.at(spot) { so_far + 1 } else { so_far }
         if crossed < (fewest.get(spot) else (most_stretching_squares + 1)) {
-          prove has_route(@ground(), from, steps, so_far)
           prove (from.x - spot.x).abs() + (from.y - spot.y).abs() == 1
           prove has_route(@ground(), spot, steps + 1, crossed)
           proof route_fits_wider_limits(@ground(), spot, steps + 1, crossed, 40, 4)

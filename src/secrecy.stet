@@ -73,10 +73,6 @@ pub fn sleeping_hides_the_rest(edit one: Game, edit other: Game) -> ProofOnly<Bo
 
   claim result
 
-  prove identical(
-    one.stakes.sight(one.glacier.ice.flow),
-    other.stakes.sight(other.glacier.ice.flow),
-  )
   first = outcome(() => one.sleep())
   second = outcome(() => other.sleep())
   proof_only(first == second and look_alike(one, other))
@@ -98,7 +94,6 @@ pub fn gathering_hides_all(edit one: Game, edit other: Game) -> ProofOnly<Bool> 
   proved require look_alike(one, other)
   claim result
 
-  prove one.gatherable() == other.gatherable()
   first = outcome(() => one.gather())
   second = outcome(() => other.gather())
   proof_only(first == second and look_alike(one, other))

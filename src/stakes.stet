@@ -66,7 +66,7 @@ pub fn Stakes.measure(edit self, ice: Flow) {
 }
 
 // This is all that the stakes learn of the flow.
-pub fn Stakes.sight(self, ice: Flow) -> List<(Spot, Drift?)> {
+fn Stakes.sight(self, ice: Flow) -> List<(Spot, Drift?)> {
   @planted.keys().map(spot => (spot, ice.drift.at(spot)))
 }
 
