@@ -24,7 +24,9 @@
 - A square is 20 m wide. The flow is steady and moves the ice about a meter a day at its fastest, so
   nothing changes square during a season, and readings stay on the map after their stakes are gathered.
 - Ice can crack where a 40 m line grows by 5 cm a day. A crevasse is at least two squares long, and
-  no two lie side by side.
+  no two lie side by side, though they may touch at a corner.
+- Between two stakes on a diagonal, the figure is scaled to a 40 m line. If several pairs of stakes
+  straddle a square, it shows the greatest growth.
 - A bridge needs 40 cm of snow before noon, 50 from noon, and 10 more each hour, up to 80. The sun
   doesn't change its thickness. It's judged as a step onto it begins, and never while you stand on it.
 - A step onto a probed bridge that won't hold is refused. A refused action takes no time.

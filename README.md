@@ -35,26 +35,51 @@ It needs a terminal of at least 80 by 24, and opens with a one-page guide.
 A good start is to plant rows three squares apart, between the hut and the instruments.
 
 ## What's proved
+These are about the rules and the hidden glacier. Nothing is proved about the keys or the screen.
 - Every crevasse lies in ice that's stretched to breaking, at right angles to the direction of
-  greatest stretch, of the four that the map has. The ice on its two sides drifts apart.
-- Every stake reading is the drift of that same flow. Planting gives no reading, and every standing
-  stake has one after a night.
-- The stakes on the sledge and in the ice always add up to the number that you began with.
-- A probe reports the square's true snow thickness, and whether a crevasse is under it. Any new
-  square of ice beside you can be probed while there's light for it.
+  greatest stretch, of the four that the map has. The ice on its two sides drifts apart. No action
+  changes the glacier.
+- Every stake reading is the drift of that same flow. Only a stake that has stood until the next
+  dawn gives one, every standing stake has one after a night, and none is lost.
+- The stakes on the sledge and in the ice always add up to 30, and only planting and gathering move
+  them. Planting fills the row's unmeasured ice within 12 squares, until the sledge is empty, and
+  nowhere else. Gathering takes exactly the read stakes within 12 squares. If there's something to
+  do, planting is accepted with ten minutes of light left, and gathering with an hour.
+- A probe reports the square's true snow thickness, and whether a crevasse is under it, and that
+  reading is kept. Any new square of ice beside you can be probed while there's light for it.
 - A step ends in a fall exactly when it's onto a bridge that's too thin for the hour, and never on a
-  square that you've probed. A bridge needs more snow in the afternoon than in the morning.
-- The rules hand the hidden glacier to the screen only once the season is over.
+  square that you've probed. Nothing else does. A bridge needs 40 cm before noon, 50 from noon, and
+  10 more each hour, up to 80. A step onto ice that would hold, and isn't a hole, is never refused
+  while there's light.
+- Each job takes the time in the table above, and a refused one changes nothing. A second fall ends
+  the season, and so does stepping into the hut with every instrument serviced. No action is
+  accepted after the end.
+- Every glacier that's made has its four instruments on ice that can't crack, at least 15 steps from
+  the hut. Each has a route of at most 40 steps that holds all day and crosses at most four squares
+  of stretching ice.
+- What an action reports, and what the season records, depend on the hidden ice only through the
+  square that you probe, the bridge that you fall through and the drift under your stakes at dawn.
+  That's proved for each of today's six actions, in src/secrecy.stet. The call that hands over the
+  whole glacier does so only once the season is over.
+
+## What's checked as it runs
+These would be bugs, so each panics: a stake that's planted twice, or from an empty sledge, or found
+off the ice; a crack that leaves the stretched ice; and a flow that doesn't settle.
 
 ## What's only tested
 - The flow behaves like ice: it stretches above an icefall, and shears along the walls.
-- Each instrument can be serviced in a day trip without a fall.
-- Stakes can be planted and recovered only within the rope's reach.
+- A seed gives a glacier at all, since unfair ones are thrown away until one is fair. It has
+  crevasses, each at least two squares long, and no two share a side.
+- Walking an instrument's route, servicing it and coming back fits in a day, without a fall.
+- A row is five stakes, two squares apart.
 - The shading is an estimate, and calm ice isn't safe ice. After one day's survey, with three or
   more lines of stakes three squares apart, fewer than 1 in 40 calm squares hide a crevasse. With
   lines four apart, only two lines, or scattered rows, it's fewer than 1 in 25. More than 1 in 4
   hatched squares do. These are averages over 100 glaciers, for eight ways of planting up to 30
   stakes, and one glacier can be worse.
 - Stakes pay. A simple computer player wins most seasons with them, and few by probing or luck alone.
-- The endings, the keys and the screen, including that it shows readings faithfully and gives
-  nothing else away.
+- The screen gives nothing else away. The same keys, on two glaciers that differ under the snow, give
+  the same characters and colors on the map, in the messages, while aiming and in the time-lapse.
+- The screen is faithful: the hatching runs the right way, the readings and the time-lapse have the
+  right size and direction, and a probed bridge has the right thickness, color and outlook.
+- The keys, and the endings that come at night.
