@@ -2,6 +2,7 @@
 import sockets { FakeSignals }
 import system { FakeEnv, FakeLog, FakeStdin, FakeStdout }
 import unix { FakeTerminal }
+import extra/tui { Pane, Run }
 
 with Env = FakeEnv.new(),
   Log = FakeLog.new(),
@@ -35,4 +36,28 @@ test "the terminal is put back after SIGTERM" {
 test "it says so if there's no terminal" {
   Terminal.attached = false
   expect main() == 1 and Log.lines.any(line => line.contains("can't use the terminal"))
+}
+
+// What a terminal of this type shows once these keys have been typed on glacier 3.
+fn shown_on(term: Str, keys: Str) -> List<Run> {
+  run_as_written()
+  Env.vars["TERM"] = term
+  Env.arguments = ["--seed", "3"]
+  Stdin.after(1s, keys)
+  Stdin.after(2s, "\x03")
+  expect main() == 130
+
+  // The picture is gone once the program leaves the alternate screen.
+  var pane = Pane.new(80, 24, 0)
+  _ = pane.push(Stdout.out.cut_bytes("\x1b[?1049l").0)
+  pane.frame(0).runs().flat_map(line => line)
+}
+
+fn is_invisible(run: Run) -> Bool {
+  not run.text.is_blank() and run.style.color != :usual and run.style.color == run.style.background
+}
+
+test "the hatching can be seen on a terminal with 16 colors" {
+  hatching = shown_on("xterm", " rkk kkk rz ").filter(run => run.text.contains("│"))
+  expect not hatching.is_empty() and not hatching.any(is_invisible)
 }
