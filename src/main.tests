@@ -61,3 +61,17 @@ test "the hatching can be seen on a terminal with 16 colors" {
   hatching = shown_on("xterm", " rkk kkk rz ").filter(run => run.text.contains("│"))
   expect not hatching.is_empty() and not hatching.any(is_invisible)
 }
+
+test "on any terminal, nothing on any screen is drawn in its background's color" {
+  term = each("xterm", "linux", "screen", "vt100", "xterm-256color")
+  survey = " rkk kkk rz"
+  guide_to_ending = each("", survey, "{survey} ", "{survey} kkkahrkkkkkk kk", "{survey} kkkhhhzyzy")
+
+  runs = shown_on(term, guide_to_ending)
+  expect runs.any(run => not run.text.is_blank())
+  expect runs.filter(is_invisible).map(run => run.text) == []
+}
+
+test "a terminal with 256 colors gets them" {
+  expect shown_on("xterm-256color", " ").any(run => run.style.background == :numbered(255))
+}
