@@ -19,7 +19,8 @@ that you came may not take you home.
     tmp/main             # a random glacier
     tmp/main --seed 3    # the same one each time
 
-It needs a terminal of at least 80 by 24, and opens with a one-page guide.
+It needs a terminal of at least 80 by 24, and opens with a one-page guide. With fewer than 256
+colors, or with `NO_COLOR` set, it's drawn without any.
 
 | Key | Action | Time |
 |-|-|-|
@@ -82,4 +83,5 @@ off the ice; a crack that leaves the stretched ice; and a flow that doesn't sett
   the same characters and colors on the map, in the messages, while aiming and in the time-lapse.
 - The screen is faithful: the hatching runs the right way, the readings and the time-lapse have the
   right size and direction, and a probed bridge has the right thickness, color and outlook.
+- No mark is drawn in its background's color, whether the terminal has 16 colors or 256.
 - The keys, and the endings that come at night.

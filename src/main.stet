@@ -1,5 +1,6 @@
 // Where the Ice Stretches: takes over the terminal, and plays until the user quits.
 import cli
+import colors { ColorSupport }
 import io
 import screen_io { ScreenIo }
 import terminal
@@ -15,10 +16,17 @@ data Options is cli.Cli {
 // How long the program has to finish after a signal such as SIGTERM.
 const time_to_stop = 5s
 
+// Rounded to 16 colors, the map's marks become the same color as the tints behind them. So a
+// terminal that has only 16 gets none.
+fn usable(palette: ColorSupport) -> ColorSupport {
+  if palette is :ansi16 { :no_color } else { palette }
+}
+
 // Takes over the terminal, runs the view until it ends, and then puts the terminal back.
 fn run_on_screen(edit app: App) -> ui.Ending {
   (ending, received) = terminal.full_screen(time_to_stop, screen => with ScreenIo = screen.io() {
-    ui.run(edit app, (edit draft, edit provider) => with ui.View = edit provider {
+    options = ui.Options { palette: usable(ScreenIo.palette()) }
+    ui.run(edit app, options, (edit draft, edit provider) => with ui.View = edit provider {
       view.show(edit draft)
     })
   })
