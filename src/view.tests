@@ -150,3 +150,20 @@ test "the least time that it would take to get home is shown" {
   expect screen_after("").contains("At the hut")
   expect screen_after("llj").contains("Hut 15+ min away")
 }
+
+// The screen at the end of the time-lapse that these keys lead to.
+fn last_frame(edit state: App, keys: Str) -> Text {
+  _ = press(edit state, keys)
+  expect state.mode is :watching(_)
+  state.mode = :watching(timelapse.hours)
+  press(edit state, "")
+}
+
+test "stakes that keep their pattern on either side of a crevasse aren't said to be on calm ice" {
+  truth = Glacier.new(11)
+  var state = on(truth)
+  screen = last_frame(edit state, "rkkkkkkk rz")
+  expect [12, 14].all(x => state.season.stakes.readings.has(Spot { x, y: 9 }))
+  expect truth.ice.crevasses.has(Spot { x: 13, y: 9 }) and screen.contains("▐   ▐   ▐   ▐   ▐")
+  expect not screen.contains("calm")
+}
