@@ -1,8 +1,9 @@
 // A Session runs the view with no terminal.
+import ./flow { Drift }
 import ./glacier { Glacier }
 import ./grid { Spot }
 import ./notebook
-import ./samples { channel, still_sheet }
+import ./samples { channel, sheet, still_sheet }
 
 const right = "\x1b[C"
 
@@ -166,4 +167,19 @@ test "stakes that keep their pattern on either side of a crevasse aren't said to
   expect [12, 14].all(x => state.season.stakes.readings.has(Spot { x, y: 9 }))
   expect truth.ice.crevasses.has(Spot { x: 13, y: 9 }) and screen.contains("▐   ▐   ▐   ▐   ▐")
   expect not screen.contains("calm")
+}
+
+test "however breaking ice is pulled and staked, neither the time-lapse nor the map calls it calm" {
+  // The ice stretches by 5.2 cm along this line, which is just enough to crack it.
+  axis = each(grid.Axis.all)
+  var state = on(sheet(spot => {
+    along = (spot.x - 20) * axis.dx + (spot.y - 10) * axis.dy
+    speed = 26 * along / (axis.dx * axis.dx + axis.dy * axis.dy)
+    Drift { east: i32(speed * axis.dx), south: i32(speed * axis.dy) }
+  }))
+
+  rows = each(" ", "t ", " kkk ", "t lll ")
+  screen = last_frame(edit state, "rkkkkkk{rows}rz")
+  expect not screen.contains("calm") and screen.contains("may not show")
+  expect grid.spots.all(spot => state.strains.at(spot) != :calm)
 }
