@@ -136,7 +136,7 @@ fn watching(edit state: App, hour: timelapse.Hour) {
   footer(
     state.season,
     "Where they spread apart, the ice is stretching, and crevasses open across the "
-      + "stretch. Where they keep their places in the pattern, it's calm.",
+      + "stretch. A slight or sideways pull may not show here, so check the map.",
   )
   key_hints([("Space", "back to the map"), ("v", "view it again")])
 
