@@ -183,3 +183,10 @@ test "however breaking ice is pulled and staked, neither the time-lapse nor the 
   expect not screen.contains("calm") and screen.contains("may not show")
   expect grid.spots.all(spot => state.strains.at(spot) != :calm)
 }
+
+test "a hole isn't reported as a bridge that will hold" {
+  // The fall is at 12:15, and the probe on the next morning.
+  screen = screen_after("{"lh".repeat(36)}llllzyd", depth: 45)
+  expect screen.contains("Rope frayed") and not screen.contains("will hold")
+  expect screen.contains("That's the hole") and screen.contains("Day 2 of 5  06:00")
+}
