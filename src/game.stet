@@ -59,6 +59,8 @@ pub type Game {
 }
   // Every probe reading on the map is still true.
   claim every spot, reading in @probed { is_true_snow(@glacier, spot, reading) }
+  // No reading is of a bridge that has gone, so snow that's said to hold is there to be crossed.
+  claim every spot in @holes { not @probed.has(spot) }
   // The stakes report the very flow that the crevasses were opened by.
   claim every spot, drift in @stakes.readings { @glacier.ice.flow.drift.at(spot) == drift }
   // No action changes the glacier, so what was true of it at the start still is.
@@ -184,6 +186,8 @@ pub fn Game.walk(edit self, direction: Direction) -> Event {
 
 // The surveyor climbs out on the side that they came from, even if that takes until dark.
 fn Game.fall_into(edit self, spot: Spot) -> Event {
+  proved require not @probed.has(spot)
+
   @holes.add(spot)
   @time = min(@time + day.climb_time, day.dusk)
   if @holes.size >= max_falls { @ending = :rope_worn_out }
