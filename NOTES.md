@@ -30,8 +30,8 @@
 - A bridge needs 40 cm of snow before noon, 50 from noon, and 10 more each hour, up to 80. The sun
   doesn't change its thickness. It's judged as a step onto it begins, and never while you stand on it.
 - A step onto a probed bridge that won't hold is refused. A refused action takes no time.
-- A fall costs two hours, or the rest of the daylight, and leaves a hole that can't be crossed. A
-  second fall ends the season.
+- A fall costs two hours, or the rest of the daylight, and leaves a hole that can't be crossed or
+  probed. A second fall ends the season.
 - The day runs from 06:00 to 20:00, and a job that wouldn't finish by then is refused.
 - One night may be spent away from the hut. A second ends the season.
 - There are 30 stakes, and the rope reaches 12 squares. A row has five, two squares apart. It leaves

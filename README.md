@@ -47,7 +47,8 @@ These are about the rules and the hidden glacier. Nothing is proved about the ke
   nowhere else. Gathering takes exactly the read stakes within 12 squares. If there's something to
   do, planting is accepted with ten minutes of light left, and gathering with an hour.
 - A probe reports the square's true snow thickness, and whether a crevasse is under it, and that
-  reading is kept. Any new square of ice beside you can be probed while there's light for it.
+  reading is kept. Any new square of ice beside you can be probed while there's light for it,
+  except a hole that you fell through, which never has a reading.
 - A step ends in a fall exactly when it's onto a bridge that's too thin for the hour, and never on a
   square that you've probed. Nothing else does. A bridge needs 40 cm before noon, 50 from noon, and
   10 more each hour, up to 80. A step onto ice that would hold, and isn't a hole, is never refused

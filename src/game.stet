@@ -205,17 +205,19 @@ pub fn Game.probe(edit self, direction: Direction) -> Event {
       and @time == old @time + 60
   }
 
-  // Any new square of ice can be probed while there's light for it.
+  // Any new square of ice but a hole can be probed while there's light for it.
   claim succeeds
     == (ahead is some(spot)
       and @glacier.terrain.at(spot) is :ice
       and not (old @probed).has(spot)
+      and not @holes.has(spot)
       and @ending is none
       and old @time + day.probe_time <= day.dusk)
 
   finish = @time_after(day.probe_time)
   target = @position.next(direction) else fail Refusal.not_ice
   if @terrain(target) is not :ice { fail Refusal.not_ice }
+  if @holes.has(target) { fail Refusal.open_crevasse }
   if @probed.get(target) is some(known) { fail Refusal.already_probed(known) }
 
   found = @glacier.snow(target)
