@@ -190,3 +190,10 @@ test "a hole isn't reported as a bridge that will hold" {
   expect screen.contains("Rope frayed") and not screen.contains("will hold")
   expect screen.contains("That's the hole") and screen.contains("Day 2 of 5  06:00")
 }
+
+test "stakes by the fjord stay in the time-lapse to its end" {
+  var state = on(Glacier.new(3))
+  screen = last_frame(edit state, "klllllllrlllll rzy")
+  expect state.season.stakes.readings.keys().map(spot => spot.x) == [28, 30, 32, 34, 36]
+  expect screen.count("▌") + screen.count("▐") == 5
+}
