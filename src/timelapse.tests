@@ -1,5 +1,10 @@
-import ./samples { sheet }
+import random
+import ./crevasses { CrackedIce }
+import ./flow { Flow }
+import ./glacier { Glacier }
+import ./samples { sheet, still_sheet }
 import ./stakes { Row }
+import ./valley { Terrain }
 
 // The square that a lone stake at (20, 4) is drawn in, on ice with this drift.
 fn drawn_at(drift: Drift, hour: Hour) -> Spot? {
@@ -26,3 +31,23 @@ test "a stake is seen to move the way that the ice does, by a square for each 20
 
 // A square is 20 m wide.
 expect magnification == 100
+
+type Millimeters = Int where -3000 <= it <= 3000
+
+test "a stake stays in view all day, wherever it stands and however it drifts" (
+  spot: Spot,
+  east: Millimeters,
+  south: Millimeters,
+  hour: Hour,
+) {
+  // The rest is rock, so that the row has just this stake.
+  terrain = grid.grid_of(each => if each == spot { Terrain.ice } else { Terrain.rock })
+  flow = Flow { drift: grid.grid_of(_ => some(Drift { east: i32(east), south: i32(south) })) }
+  var rng = random.new(0), frame = Frame.new((80, 17))
+  var season =
+    Game.new(Glacier { ..still_sheet(), terrain, ice: CrackedIce.new(flow, edit rng), hut: spot })
+  expect season.plant(Row { middle: spot, axis: :east_west }) == :planted(1)
+  _ = season.sleep()
+  draw(edit frame, season, hour)
+  expect frame.text().count("▌") + frame.text().count("▐") == 1
+}
