@@ -38,6 +38,7 @@
   out squares that aren't ice, are out of reach, or have already had a stake.
 - Every standing stake is read at dawn, wherever you slept. Aiming a row at a square shows the exact
   readings that were taken there.
+- The time-lapse magnifies the drift 100 times, or less if that would take a stake off the map.
 - Instruments stand on ice that can't crack, at least 15 steps from the hut. Each has a route of at
   most 40 steps that holds all day and crosses at most four squares of stretching ice.
 - A season isn't saved. The next glacier is the one with the next seed.

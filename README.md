@@ -83,6 +83,7 @@ off the ice; a crack that leaves the stretched ice; and a flow that doesn't sett
 - The screen gives nothing else away. The same keys, on two glaciers that differ under the snow, give
   the same characters and colors on the map, in the messages, while aiming and in the time-lapse.
 - The screen is faithful: the hatching runs the right way, the readings and the time-lapse have the
-  right size and direction, and a probed bridge has the right thickness, color and outlook.
+  right size and direction, no stake drifts off the screen, and a probed bridge has the right
+  thickness, color and outlook.
 - No mark is drawn in its background's color, whether the terminal has 16 colors or 256.
 - The keys, and the endings that come at night.

@@ -29,8 +29,16 @@ test "a stake is seen to move the way that the ice does, by a square for each 20
   expect drawn_at(drift, 24) == Spot { x: 20 + east, y: 4 + south }
 }
 
-// A square is 20 m wide.
-expect magnification == 100
+test "the magnification is 100, or as much as there's room for" {
+  // The stake is 19.5 squares from the east edge, which is 390 m.
+  (east, times, x) = each((1000, 100, 25), (3899, 100, 39), (3900, 99, 39), (7000, 55, 39))
+  drift = Drift { east: i32(east), south: 0 }
+  var season = Game.new(sheet(_ => drift))
+  _ = season.plant(Row { middle: Spot { x: 20, y: 4 }, axis: :east_west })
+  _ = season.sleep()
+  expect magnification(season) == times
+  expect drawn_at(drift, 24) == Spot { x, y: 4 }
+}
 
 type Millimeters = Int where -3000 <= it <= 3000
 

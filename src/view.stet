@@ -130,8 +130,9 @@ fn aiming(edit state: App, row: Row) {
 
 fn watching(edit state: App, hour: timelapse.Hour) {
   picture(state.season, (edit frame) => timelapse.draw(edit frame, state.season, hour))
+  times = timelapse.magnification(state.season)
   ui.label(
-    "Your stakes after {hour.with_noun("hour", "hours")}, with their drift magnified {timelapse.magnification} times."
+    "Your stakes after {hour.with_noun("hour", "hours")}, with their drift magnified {times} times."
   )
   footer(
     state.season,

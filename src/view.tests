@@ -196,4 +196,5 @@ test "stakes by the fjord stay in the time-lapse to its end" {
   screen = last_frame(edit state, "klllllllrlllll rzy")
   expect state.season.stakes.readings.keys().map(spot => spot.x) == [28, 30, 32, 34, 36]
   expect screen.count("▌") + screen.count("▐") == 5
+  expect screen.contains("magnified {timelapse.magnification(state.season)} times")
 }
