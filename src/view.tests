@@ -198,3 +198,10 @@ test "stakes by the fjord stay in the time-lapse to its end" {
   expect screen.count("▌") + screen.count("▐") == 5
   expect screen.contains("magnified {timelapse.magnification(state.season)} times")
 }
+
+test "rows four squares apart aren't advised unless they show the ice between them" {
+  var state = on(still_sheet())
+  advice = press(edit state, "r")
+  _ = press(edit state, "kk kkkk rz")
+  expect not advice.contains("four") or state.strains.at(Spot { x: 20, y: 12 }) is not none
+}
