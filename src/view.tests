@@ -199,9 +199,30 @@ test "stakes by the fjord stay in the time-lapse to its end" {
   expect screen.contains("magnified {timelapse.magnification(state.season)} times")
 }
 
-test "rows four squares apart aren't advised unless they show the ice between them" {
+test "rows as far apart as the screen advises show all of the ice between them" {
+  advice = screen_after(each("r", "?"))
+  numbers = ["zero", "one", "two", "three", "four", "five"]
+  widest = numbers.find_where(word => advice.contains("{word} squares apart"))
+    else panic("the screen gives no gap")
+  (axis, gap) = (each(grid.Axis.east_west, grid.Axis.north_south), each(2..=widest))
+  side = grid.across(axis)
   var state = on(still_sheet())
-  advice = press(edit state, "r")
-  _ = press(edit state, "kk kkkk rz")
-  expect not advice.contains("four") or state.strains.at(Spot { x: 20, y: 12 }) is not none
+  for aside in [0, gap] {
+    _ = state.season.plant(Row {
+      middle: Spot { x: 20 + aside * side.dx, y: 10 + aside * side.dy },
+      axis,
+    })
+  }
+
+  state.sleep()
+  for along in -4..=4 {
+    for aside in 0..=gap {
+      spot = Spot {
+        x: 20 + along * axis.dx + aside * side.dx,
+        y: 10 + along * axis.dy + aside * side.dy,
+      }
+
+      expect state.strains.at(spot) == :calm
+    }
+  }
 }
