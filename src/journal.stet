@@ -9,7 +9,7 @@ pub const arrival =
     + "back to the hut. Stakes planted today can be read tomorrow."
 
 pub const aiming_advice = "Roped to the sledge, you can ski out safely and plant anywhere in the "
-  + "circle. Rows side by side, up to four squares apart, show the ice between them."
+  + "circle. Rows side by side, up to three squares apart, show the ice between them."
 
 // What's been measured at a square, if anything has.
 pub fn of_square(season: Game, spot: Spot) -> Text? {
