@@ -234,3 +234,19 @@ test "z stops for the night when a row is refused for lack of light, as the refu
   expect screen_after("{until_dusk}rllll ").contains("Press z to stop for the night")
   expect screen_after("{until_dusk}rllll z").contains("Sleep out on the ice?")
 }
+
+test "any key that a screen says to press does something there" {
+  set_time_limit(120s)
+  at_the_radar = "llllll"
+  var start = on_channel(90)
+  _ = press(edit start, each("", at_the_radar, until_dusk) + each("", "rllll"))
+  var session = ui.Session.new((80, 24))
+  _ = render(edit session, edit start)
+  for event in session.active_events() {
+    var state = copy start, after = ui.Session.new((80, 24))
+    after.send_event(event)
+    screen = render(edit after, edit state)
+    (_, some(advice)) = screen.cut_text("Press ") else continue
+    expect after.active_events().has(:key(:char(advice.char_list()[0]), :plain))
+  }
+}
