@@ -109,6 +109,7 @@ fn aiming(edit state: App, row: Row) {
     ("t", "turn it"),
     ("Space", "plant, {day.stake_time} min a stake"),
     ("r", "done"),
+    ("z", "sleep"),
   ])
 
   for heading in Heading.all {
@@ -125,6 +126,11 @@ fn aiming(edit state: App, row: Row) {
 
   if ui.is_pressed(:char('r')) or ui.is_pressed(:escape) or ui.is_pressed(:char('q')) {
     state.stop_aiming()
+  }
+
+  if ui.is_pressed(:char('z')) {
+    state.stop_aiming()
+    state.turn_in()
   }
 }
 
