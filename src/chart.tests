@@ -131,3 +131,10 @@ test "a probed bridge is blue if it holds all day, amber if it holds for now, an
 
   expect square(season, column(4), none) == tile("45", white, red)
 }
+
+test "the revealed map shows a crevasse that was walked over" {
+  var season = Game.new(channel(55))
+  for _ in 0..5 { _ = season.walk(:east) }
+  while season.ending is none { _ = season.sleep() }
+  expect hut_row(season) == "H • • • │•@ R!      "
+}
