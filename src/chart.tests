@@ -1,3 +1,4 @@
+import random
 import ./flow { Drift }
 import ./grid { grid_of }
 import ./samples { channel, column, sheet }
@@ -73,9 +74,23 @@ test "the hatching runs across the pull, both as estimated and as revealed" {
   expect ['│', '─', '/', '\\'].filter(mark => revealed.contains("{mark}")) == [expected]
 }
 
+// Walks at random, on any snow that holds, and stops once it has crossed three bridges.
+fn wander(edit season: Game, truth: Glacier) {
+  var rng = random.new(0)
+  while season.tracks.count(spot => truth.ice.crevasses.has(spot)) < 3
+      or truth.ice.crevasses.has(season.position) {
+    direction = grid.Direction.all[rng.below(4)]
+    ahead = season.position.next(direction) else continue
+    if truth.is_walkable(ahead) and truth.snow(ahead).holds(season.time) {
+      _ = season.walk(direction)
+    }
+  }
+}
+
 test "a revealed map shows just the true crevasses, each with its sides drifting apart" {
   truth = Glacier.new(each(0, 1, 2))
   var season = Game.new(truth)
+  if each(false, true) { wander(edit season, truth) }
   while season.ending is none { _ = season.sleep() }
   picture = drawn(season).text()
   lines = picture.lines()
