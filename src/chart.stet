@@ -1,4 +1,4 @@
-// Draws the map. Each square is two characters wide, and can be read without its colors.
+// Draws the map. Each square is two characters wide, and some terminals show it without colors.
 import extra/tui { Color, Frame, Run, Style }
 import ./crevasses
 import ./day { Time }
@@ -137,13 +137,13 @@ pub fn bridge(found: Snow, now: Time) -> Run {
 
 // The square with its snow gone, once the season is over.
 fn bare_ice(truth: Glacier, spot: Spot, is_tracked: Bool) -> Run {
-  (text, color, background) = match truth.ice.crevasses.get(spot) {
-    some(run) => (hatch(run), white, deep_blue)
-    none if crevasses.crack_line(truth.ice.flow, spot) is none => ("  ", ink, Color.numbered(195))
-    none => ("  ", ink, Color.numbered(153))
+  if truth.ice.crevasses.get(spot) is some(run) {
+    text = if is_tracked { "{hatch(run).char_list()[0]}•" } else { hatch(run) }
+    return tile(text, white, deep_blue)
   }
 
-  tile(if is_tracked { "• " } else { text }, color, background)
+  is_stretching = crevasses.crack_line(truth.ice.flow, spot) is not none
+  tile(if is_tracked { "• " } else { "  " }, ink, :numbered(if is_stretching { 153 } else { 195 }))
 }
 
 pub fn legend() -> List<Run> {
