@@ -54,8 +54,9 @@ These are about the rules and the hidden glacier. Nothing is proved about the ke
   10 more each hour, up to 80. A step onto ice that would hold, and isn't a hole, is never refused
   while there's light.
 - Each job takes the time in the table above, and a refused one changes nothing. A second fall ends
-  the season, and so does stepping into the hut with every instrument serviced. No action is
-  accepted after the end.
+  the season, and so does stepping into the hut with every instrument serviced, each at its own
+  site. So do a second night away from the hut and the end of day 5, and nothing else does. No
+  action is accepted after the end.
 - Every glacier that's made has its four instruments on ice that can't crack, at least 15 steps from
   the hut. Each has a route of at most 40 steps that holds all day and crosses at most four squares
   of stretching ice.
@@ -86,4 +87,4 @@ off the ice; a crack that leaves the stretched ice; and a flow that doesn't sett
   right size and direction, no stake drifts off the screen, and a probed bridge has the right
   thickness, color and outlook.
 - No mark is drawn in its background's color, whether the terminal has 16 colors or 256.
-- The keys, and the endings that come at night.
+- The keys, and the screen's advice on which to press and how far apart to plant.

@@ -75,6 +75,12 @@ pub type Game {
   claim every method except [walk, fall_into] {
     @position == old @position and identical(@holes, old @holes)
   }
+  // Only a step or a night can end the season, and so reveal the glacier.
+  claim every method except [walk, fall_into, sleep] { @ending == old @ending }
+  // An instrument counts only if the surveyor went there and serviced it.
+  claim every method except [service] { identical(@serviced, old @serviced) }
+  // Only a night uses the fuel, and nothing brings it back.
+  claim every method except [sleep] { @has_bivouac == old @has_bivouac }
   // A probe's reading is never lost, so a square that was probed stays safe.
   claim every method {
     every spot, reading in old @probed { @probed.get(spot) == reading }
@@ -375,6 +381,26 @@ pub fn Game.sleep(edit self) -> Event {
   claim every spot: Spot {
     @stakes.readings.get(spot) == (old @stakes.readings).get(spot)
       or (@stakes.planted.has(spot) and @today == old @today + 1 and @time == day.dawn)
+  }
+
+  // The season has five days, and fuel for one night away from the hut.
+  spec is_away = old @position != old @glacier.hut
+  claim if old @ending is none {
+    succeeds
+      and @ending
+        == if old @today == 5 {
+          some(Ending.out_of_days)
+        } else if is_away and not old @has_bivouac {
+          some(Ending.stranded)
+        } else {
+          none
+        }
+  }
+
+  claim if @ending is none {
+    @today == old @today + 1
+      and @time == 6 * 60
+      and @has_bivouac == (old @has_bivouac and not is_away)
   }
 
   if @ending is not none { fail Refusal.season_over }
