@@ -1,6 +1,6 @@
 // Proves that a season records nothing of the glacier but what the surveyor has found out. Each
 // function takes the same action on two glaciers, and shows that it ends the same way on both.
-// Nothing calls them, so add one for each new action. The screen is tested in view.tests.
+// Nothing calls them, so add one for each new action. The screen is tested in twins.tests.
 part of game
 
 type Outcome = done(Event) | refused(Refusal)
@@ -9,21 +9,12 @@ inline fn outcome(action: fn() -> Event fails Refusal) -> Outcome {
   :done(action() catch refusal { return :refused(refusal) })
 }
 
-// The seasons are the same in all but their flow, crevasses and snow. A new field belongs here too.
+// The seasons are the same in all but their flow, crevasses and snow.
 spec fn look_alike(one: Game, other: Game) -> Bool {
   identical(one.glacier.terrain, other.glacier.terrain)
     and one.glacier.hut == other.glacier.hut
     and one.glacier.sites == other.glacier.sites
-    and one.position == other.position
-    and one.today == other.today
-    and one.time == other.time
-    and identical(one.probed, other.probed)
-    and identical(one.tracks, other.tracks)
-    and identical(one.holes, other.holes)
-    and identical(one.stakes, other.stakes)
-    and identical(one.serviced, other.serviced)
-    and one.has_bivouac == other.has_bivouac
-    and one.ending == other.ending
+    and identical(Game { ..one, glacier: other.glacier }, other)
 }
 
 // A step tells nothing of the snow, unless it gives way.
