@@ -9,6 +9,13 @@
   rows four apart. Shading only squares that are ringed by close, steady stakes brings that to about
   0.6%, but leaves so little calm ice that the computer surveyor wins 45% of seasons and not 54%. So
   the shading is unchanged. Should it be stricter, with more stakes or days to make up for that?
+- SPEC.md doesn't say how hard a season should be. Those rates are for 400 glaciers. On 2,000 the
+  computer surveyor wins 51%, against about 7% by probing alone and 6% by luck. Is half enough?
+- SPEC.md doesn't say what a fall does to stakes. One can be planted in a hole's square, and one that
+  stood on the fallen bridge stays. Both are read and gathered as usual, but the map shows only the
+  hole. Should a row skip holes, and should a fall lose a stake?
+- Without colors, a stake, figure or footprint hides its square's shading, a read stake looks like an
+  unread one, and the last map doesn't show which ice stretches. Is that enough for 16-color terminals?
 
 ## Rules that must always hold
 1. A crevasse lies only where the ice is stretching, and runs across that stretch.
@@ -21,7 +28,7 @@
 7. The map shows me nothing that I haven't found out, until the season is over.
 
 ## Other rules
-- A square is 20 m wide. The flow is steady and moves the ice about a meter a day at its fastest, so
+- A square is 20 m wide. The flow is steady and moves the ice less than two meters a day, so
   nothing changes square during a season, and readings stay on the map after their stakes are gathered.
 - Ice can crack where a 40 m line grows by 5 cm a day. A crevasse is at least two squares long, and
   no two lie side by side, though they may touch at a corner.
@@ -36,8 +43,9 @@
 - One night may be spent away from the hut. A second ends the season.
 - There are 30 stakes, and the rope reaches 12 squares. A row has five, two squares apart. It leaves
   out squares that aren't ice, are out of reach, or have already had a stake.
-- Every standing stake is read at dawn, wherever you slept. Aiming a row at a square shows the exact
-  readings that were taken there.
+- Every standing stake is read at dawn, wherever you slept. Its reading is a whole day's drift,
+  however late it was planted. Aiming a row at a square shows the exact readings that were taken there.
+- Only a square that's on or beside a read stake is shaded, so rows four apart leave a blank line.
 - The time-lapse magnifies the drift 100 times, or less if that would take a stake off the map.
 - Instruments stand on ice that can't crack, at least 15 steps from the hut. Each has a route of at
   most 40 steps that holds all day and crosses at most four squares of stretching ice.

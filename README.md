@@ -75,16 +75,18 @@ off the ice; a crack that leaves the stretched ice; and a flow that doesn't sett
   crevasses, each at least two squares long, and no two share a side.
 - Walking an instrument's route, servicing it and coming back fits in a day, without a fall.
 - A row is five stakes, two squares apart.
+- The time-lapse never says that ice is calm, since it can't show a slight or sideways pull.
 - The shading is an estimate, and calm ice isn't safe ice. After one day's survey, with three or
   more lines of stakes three squares apart, fewer than 1 in 40 calm squares hide a crevasse. With
   lines four apart, only two lines, or scattered rows, it's fewer than 1 in 25. More than 1 in 4
   hatched squares do. These are averages over 100 glaciers, for eight ways of planting up to 30
   stakes, and one glacier can be worse.
-- Stakes pay. A simple computer player wins most seasons with them, and few by probing or luck alone.
+- Stakes pay. A simple computer player wins about half of its seasons with them, and few by probing
+  or luck alone. The test plays 20 glaciers.
 - The screen gives nothing else away. The same keys, on two glaciers that differ under the snow, give
   the same characters and colors on the map, in the messages, while aiming and in the time-lapse.
 - The screen is faithful: the hatching runs the right way, the readings and the time-lapse have the
-  right size and direction, no stake drifts off the screen, and a probed bridge has the right
-  thickness, color and outlook.
+  right size and direction, no stake drifts off the screen, a probed bridge has the right
+  thickness, color and outlook, and the last map shows the crevasses that you walked over.
 - No mark is drawn in its background's color, whether the terminal has 16 colors or 256.
 - The keys, and the screen's advice on which to press and how far apart to plant.
