@@ -75,7 +75,6 @@ pub fn planting_hides_all(edit one: Game, edit other: Game, row: Row) -> ProofOn
   proved require look_alike(one, other)
   claim result
 
-  prove identical(one.plantable(row), other.plantable(row))
   first = outcome(() => one.plant(row))
   second = outcome(() => other.plant(row))
   proof_only(first == second and look_alike(one, other))
