@@ -1,16 +1,6 @@
 # Notes
 
 ## Open questions
-- SPEC.md doesn't say how a row of stakes gets onto ice that nobody has probed. If planting were as
-  risky as walking, stakes could only describe ground already crossed. So the surveyor leaves the
-  heavy sledge as an anchor and skis out on a rope, which is safe and says nothing about the snow.
-- SPEC.md doesn't say how far "calm" can be trusted. About 2% of the calm squares in a day's survey
-  hide a crevasse, and about half of such surveys have one, most often outside the stakes or between
-  rows four apart. Shading only squares that are ringed by close, steady stakes brings that to about
-  0.6%, but leaves so little calm ice that the computer surveyor wins 45% of seasons and not 54%. So
-  the shading is unchanged. Should it be stricter, with more stakes or days to make up for that?
-- SPEC.md doesn't say how hard a season should be. Those rates are for 400 glaciers. On 2,000 the
-  computer surveyor wins 51%, against about 7% by probing alone and 6% by luck. Is half enough?
 - SPEC.md doesn't say what a fall does to stakes. One can be planted in a hole's square, and one that
   stood on the fallen bridge stays. Both are read and gathered as usual, but the map shows only the
   hole. Should a row skip holes, and should a fall lose a stake?
@@ -26,6 +16,7 @@
    never through a square that I've probed.
 6. Every instrument can be reached and serviced, with a safe way home, within one day.
 7. The map shows me nothing that I haven't found out, until the season is over.
+8. Planting and gathering within the rope's reach are always safe, and tell me nothing about the snow.
 
 ## Other rules
 - A square is 20 m wide. The flow is steady and moves the ice less than two meters a day, so
@@ -46,6 +37,10 @@
 - Every standing stake is read at dawn, wherever you slept. Its reading is a whole day's drift,
   however late it was planted. Aiming a row at a square shows the exact readings that were taken there.
 - Only a square that's on or beside a read stake is shaded, so rows four apart leave a blank line.
+- Calm is an inference, and may be wrong. The guide says plainly that calm ice can still hide a
+  crevasse, and fits on one screen.
+- A season is hard enough that the simple computer surveyor wins about half of them, while probing
+  alone and luck alone win few.
 - The time-lapse magnifies the drift 100 times, or less if that would take a stake off the map.
 - Instruments stand on ice that can't crack, at least 15 steps from the hut. Each has a route of at
   most 40 steps that holds all day and crosses at most four squares of stretching ice.
