@@ -250,3 +250,66 @@ test "any key that a screen says to press does something there" {
     expect after.active_events().has(:key(:char(advice.char_list()[0]), :plain))
   }
 }
+
+// The two lines under the tally of stakes, as one.
+fn message_on(screen: Str) -> Text { screen.lines()[20..22].join(" ").trim() }
+
+// The two characters of the square that's this far east and north of the hut.
+fn square_on(screen: Str, state: App, east: Int, north: Int) -> Text {
+  hut = state.season.hut()
+  line = screen.lines()[1 + hut.y - north].pad_end(screen_width).char_list()
+  "{line[2 * (hut.x + east)]}{line[2 * (hut.x + east) + 1]}"
+}
+
+fn shows(screen: Str, time: Str, carried: Int) -> Bool {
+  screen.contains(" of 5  {time}") and screen.contains("Stakes {carried} ")
+}
+
+// On glacier 3, the bridge four squares north of the hut is too thin at any hour.
+test "a row leaves out a hole, which costs no stake and no time" {
+  var state = on(Glacier.new(3))
+  aimed = press(edit state, "kkkkrk")
+  expect aimed.count("▼") == 4 and square_on(aimed, state, 0, 4) == "[]"
+  planted = press(edit state, " ")
+  expect shows(planted, "08:23", carried: 26) and planted.count("¶") == 4 + 1  // and the legend's
+
+  before = copy state.season
+  expect message_on(press(edit state, " ")).contains("A stake needs unmeasured ice")
+  expect state.season == before
+}
+
+test "a fall brings up the stake that stood on the bridge, and it's never read" {
+  var state = on(Glacier.new(3))
+  expect shows(press(edit state, "rkkkk r"), "06:10", carried: 25)
+  fallen = press(edit state, "kkkk")
+  expect shows(fallen, "08:25", carried: 26) and message_on(fallen).contains("stake")
+
+  morning = press(edit state, "jjjz ")
+  expect not state.season.stakes.readings.has(state.season.holes.keys()[0])
+  expect [-1, 1].all(east => not square_on(morning, state, east, 4).bytes.any(c => c.is_digit()))
+  expect [-1, 1].all(east => square_on(morning, state, east, 4) is not "++" | "--")
+  gathered = press(edit state, "g")
+  expect shows(gathered, "06:08", carried: 30) and gathered.contains("You gather 4 stakes")
+}
+
+test "a stake that's brought up from a fall leaves its reading behind" {
+  var state = on(Glacier.new(3))
+  fallen = press(edit state, "rkkkk rz kkkk")
+  expect fallen.contains("Day 2") and shows(fallen, "08:15", carried: 26)
+  expect [-1, 0, 1].map(east => square_on(fallen, state, east, 4)) == ["±0", "><", "-4"]
+  expect press(edit state, "rk").contains("A stake here moved 65.6 cm east and 3.7 cm south")
+  gathered = press(edit state, "rg")
+  expect shows(gathered, "08:23", carried: 30) and gathered.contains("You gather 4 stakes")
+}
+
+test "a fall where no stake stands brings none up" {
+  var state = on(Glacier.new(3))
+  fallen = press(edit state, "kkkk")
+  expect shows(fallen, "08:15", carried: 30)
+  expect message_on(fallen).contains("gives way") and not message_on(fallen).contains("stake")
+}
+
+test "the second fall brings up its stake too" {
+  screen = screen_after("rllll j rlllljl", depth: 20)
+  expect screen.contains("You fall again") and screen.contains("Stakes 24 ")
+}
