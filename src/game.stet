@@ -61,6 +61,8 @@ pub type Game {
   claim every spot, reading in @probed { is_true_snow(@glacier, spot, reading) }
   // No reading is of a bridge that has gone, so snow that's said to hold is there to be crossed.
   claim every spot in @holes { not @probed.has(spot) }
+  // No stake stands in a hole, where the map couldn't show it.
+  claim every spot in @holes { not @stakes.planted.has(spot) }
   // The stakes report the very flow that the crevasses were opened by.
   claim every spot, drift in @stakes.readings { @glacier.ice.flow.drift.at(spot) == drift }
   // No action changes the glacier, so what was true of it at the start still is.
