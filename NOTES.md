@@ -1,9 +1,6 @@
 # Notes
 
 ## Open questions
-- SPEC.md doesn't say what a fall does to stakes. One can be planted in a hole's square, and one that
-  stood on the fallen bridge stays. Both are read and gathered as usual, but the map shows only the
-  hole. Should a row skip holes, and should a fall lose a stake?
 - Without colors, a stake, figure or footprint hides its square's shading, a read stake looks like an
   unread one, and the last map doesn't show which ice stretches. Is that enough for 16-color terminals?
 
@@ -11,7 +8,8 @@
 1. A crevasse lies only where the ice is stretching, and runs across that stretch.
 2. My stakes show the same flow that opened the crevasses, and only after a night on the ice.
 3. My probe always tells me the square's true snow thickness.
-4. I can plant only the stakes that I carry or have recovered, and none appears or vanishes.
+4. I can plant only the stakes that I carry or have recovered, and none appears or vanishes: those
+   on my sledge and in the ice always add up to 30. No stake ever stands in a hole.
 5. Snow bridges weaken in the afternoon. I fall only through one that's too thin for the hour, and
    never through a square that I've probed.
 6. Every instrument can be reached and serviced, with a safe way home, within one day.
@@ -30,10 +28,14 @@
 - A step onto a probed bridge that won't hold is refused. A refused action takes no time.
 - A fall costs two hours, or the rest of the daylight, and leaves a hole that can't be crossed or
   probed. A second fall ends the season.
+- Either fall puts a stake that stood on the bridge back on the sledge, and takes no longer for it.
+  The first fall's message says so. A reading that the stake had given stays, and an unread one gives
+  none. That's the one way, besides gathering, that a stake comes back.
 - The day runs from 06:00 to 20:00, and a job that wouldn't finish by then is refused.
 - One night may be spent away from the hut. A second ends the season.
 - There are 30 stakes, and the rope reaches 12 squares. A row has five, two squares apart. It leaves
-  out squares that aren't ice, are out of reach, or have already had a stake.
+  out holes, and squares that aren't ice, are out of reach, or have already had a stake. Those cost
+  no stake and no time.
 - Every standing stake is read at dawn, wherever you slept. Its reading is a whole day's drift,
   however late it was planted. Aiming a row at a square shows the exact readings that were taken there.
 - Only a square that's on or beside a read stake is shaded, so rows four apart leave a blank line.

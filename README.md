@@ -42,10 +42,12 @@ These are about the rules and the hidden glacier. Nothing is proved about the ke
   changes the glacier.
 - Every stake reading is the drift of that same flow. Only a stake that has stood until the next
   dawn gives one, every standing stake has one after a night, and none is lost.
-- The stakes on the sledge and in the ice always add up to 30, and only planting and gathering move
-  them. Planting fills the row's unmeasured ice within 12 squares, until the sledge is empty, and
-  nowhere else. Gathering takes exactly the read stakes within 12 squares. If there's something to
-  do, planting is accepted with ten minutes of light left, and gathering with an hour.
+- The stakes on the sledge and in the ice always add up to 30, and none ever stands in a hole. Only
+  planting, gathering and a fall move them. Planting fills the row's unmeasured ice within 12
+  squares, leaving out holes, until the sledge is empty, and nowhere else. Gathering takes exactly
+  the read stakes within 12 squares. A fall puts the stake that stood on that bridge back on the
+  sledge, and no other. If there's something to do, planting is accepted with ten minutes of light
+  left, and gathering with an hour.
 - A probe reports the square's true snow thickness, and whether a crevasse is under it, and that
   reading is kept. Any new square of ice beside you can be probed while there's light for it,
   except a hole that you fell through, which never has a reading.

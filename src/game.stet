@@ -22,7 +22,7 @@ pub type Ending = home_safe | rope_worn_out | stranded | out_of_days
 // What came of an action.
 pub type Event =
   | walked
-  | fell(Snow)
+  | fell(Snow, with_stake: Bool)
   | probed(Snow)
   | planted(Size)
   | gathered(Size)
@@ -71,8 +71,11 @@ pub type Game {
   claim every method except [sleep] {
     identical(@stakes.readings, old @stakes.readings) and @today == old @today
   }
-  // A stake leaves the sledge only by being planted, and comes back only by being gathered.
-  claim every method except [plant, gather] { identical(@stakes.planted, old @stakes.planted) }
+  // A stake leaves the sledge only by being planted, and comes back only by being gathered or
+  // brought up from a fall.
+  claim every method except [plant, gather, walk, fall_into] {
+    identical(@stakes.planted, old @stakes.planted)
+  }
   // Only a step moves the surveyor, or ends in a fall.
   claim every method except [walk, fall_into] {
     @position == old @position and identical(@holes, old @holes)
@@ -136,21 +139,31 @@ pub fn Game.walk(edit self, direction: Direction) -> Event {
   spec ahead = (old @position).next(direction)
   claim if fails { identical(self, old self) }
   claim if succeeds {
-    ahead is some(spot) and (result is :fell(_)) == is_thin_bridge(@glacier, spot, old @time)
+    ahead is some(spot) and (result is :fell(_, _)) == is_thin_bridge(@glacier, spot, old @time)
   }
 
-  claim if succeeds and result is not :fell(_) {
+  claim if succeeds and result is not :fell(_, _) {
     @position == ahead and @holes == old @holes and @time == old @time + 5
   }
 
   // A fall leaves a hole, and takes two hours or the rest of the light. The second is the last.
-  claim if succeeds and result is :fell(found) {
+  claim if succeeds and result is :fell(found, _) {
     ahead is some(spot)
       and is_true_snow(@glacier, spot, found)
       and @holes.has(spot)
       and @position == old @position
       and @time == min(old @time + 120, 20 * 60)
       and @ending == if (old @holes).is_empty() { none } else { some(Ending.rope_worn_out) }
+  }
+
+  // A fall brings up the stake that stood on the bridge, and says so. No step moves any other.
+  claim if succeeds and result is :walked { identical(@stakes, old @stakes) }
+  claim if succeeds and result is :fell(_, with_stake) and ahead is some(spot) {
+    with_stake == (old @stakes.planted).has(spot)
+      and @stakes.carried == old @stakes.carried + (if with_stake { 1 } else { 0 })
+      and every other: Spot {
+        @stakes.planted.has(other) == ((old @stakes.planted).has(other) and other != spot)
+      }
   }
 
   // No step is onto rock or water, or into a hole.
@@ -196,10 +209,12 @@ pub fn Game.walk(edit self, direction: Direction) -> Event {
 fn Game.fall_into(edit self, spot: Spot) -> Event {
   proved require not @probed.has(spot)
 
+  with_stake = @stakes.planted.has(spot)
+  if with_stake { @stakes.pull_up_one(spot) }
   @holes.add(spot)
   @time = min(@time + day.climb_time, day.dusk)
   if @holes.size >= max_falls { @ending = :rope_worn_out }
-  :fell(@glacier.snow(spot))
+  :fell(@glacier.snow(spot), with_stake)
 }
 
 pub fn Game.probe(edit self, direction: Direction) -> Event {
@@ -243,6 +258,7 @@ pub fn Game.is_in_reach(self, spot: Spot) -> Bool {
 
 spec fn Game.needs_stake(self, spot: Spot) -> Bool {
   @glacier.terrain.at(spot) is :ice
+    and not @holes.has(spot)
     and is_within_rope(@position, spot)
     and not @stakes.planted.has(spot)
     and not @stakes.readings.has(spot)
@@ -251,7 +267,10 @@ spec fn Game.needs_stake(self, spot: Spot) -> Bool {
 // The squares of this row that would get a stake.
 pub fn Game.plantable(self, row: Row) -> List<Spot> {
   var spots = row.spots().filter(spot => {
-    @terrain(spot) is :ice and @is_in_reach(spot) and @stakes.is_needed_at(spot)
+    @terrain(spot) is :ice
+      and not @holes.has(spot)
+      and @is_in_reach(spot)
+      and @stakes.is_needed_at(spot)
   })
 
   spots.truncate(@stakes.carried)

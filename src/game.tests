@@ -31,7 +31,7 @@ test "the morning's route can give way on the afternoon's return" {
   var game = at_the_crevasse(45)
   game.march(:east, 2)
   game.wait_until(day.noon)
-  expect game.walk(:west) == :fell(Snow { depth: 45, is_bridge: true })
+  expect game.walk(:west) == :fell(Snow { depth: 45, is_bridge: true }, with_stake: false)
   expect game.position.x == 5 and day.clock(game.time) == "14:00" and game.ending is none
   expect game.walk(:west) fails :open_crevasse
 }
@@ -48,9 +48,9 @@ test "a probed bridge is refused once it's too soft, and holds again after the n
 
 test "the second fall ends the season, and reveals the glacier" {
   var game = at_the_crevasse(39)
-  expect game.walk(:east) is :fell(_) and game.revealed() is none
+  expect game.walk(:east) is :fell(_, _) and game.revealed() is none
   game.march(:south, 1)
-  expect game.walk(:east) is :fell(_)
+  expect game.walk(:east) is :fell(_, _)
   expect game.ending == :rope_worn_out and game.revealed() is not none
   expect game.walk(:west) fails :season_over
   expect game.sleep() fails :season_over
@@ -84,7 +84,7 @@ test "nothing can be done after dusk, and a late fall takes until dark" {
   var game = at_the_crevasse(45)
   game.wait_until(day.dusk - 10)
   expect game.probe(:east) fails :too_dark
-  expect game.walk(:east) is :fell(_) and game.time == day.dusk
+  expect game.walk(:east) is :fell(_, _) and game.time == day.dusk
   expect game.walk(:west) fails :too_dark
 }
 
@@ -128,7 +128,7 @@ test "no job gives a reading before the night, and an ending gives none either" 
   expect game.gather() == :gathered(5)
   game.wait_until(day.noon)
   game.march(:west, 1)
-  expect game.walk(:west) is :fell(_) and game.stakes.readings == first_night
+  expect game.walk(:west) is :fell(_, _) and game.stakes.readings == first_night
 
   expect game.sleep() is :bivouacked and game.stakes.readings.size == 10
   _ = game.plant(row_at(6, 8))

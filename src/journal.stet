@@ -30,8 +30,11 @@ fn distance(millimeters: Int, forward: Str, backward: Str) -> Text {
 pub fn of_event(season: Game, event: Event) -> Text {
   match event {
     :walked => of_place(season)
-    :fell(bridge) => "The snow gives way! It was a bridge, {bridge.depth} cm thick. You climb out "
-      + "by {clock(season.time)}, and the rope is badly frayed."
+    :fell(bridge, with_stake) => {
+      salvage = if with_stake { " with the stake that stood there" } else { "" }
+      "The snow gives way! It was a bridge, {bridge.depth} cm thick. You climb out "
+        + "by {clock(season.time)}{salvage}, and the rope is badly frayed."
+    }
     :probed(found) => of_snow(found, season.time)
     :planted(count) => "You plant {count.with_noun("stake", "stakes")}, to be read at dawn."
     :gathered(count) => "You gather {count.with_noun("stake", "stakes")}, and keep the readings."

@@ -77,7 +77,7 @@ fn Player.follow(edit self, route: [Step]) {
       return
     }
 
-    if @game.walk(step.direction) is :fell(_) { return }
+    if @game.walk(step.direction) is :fell(_, _) { return }
   }
 }
 

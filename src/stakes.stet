@@ -48,7 +48,7 @@ pub fn Stakes.pull_up(edit self, spots: [Spot]) {
   }
 }
 
-fn Stakes.pull_up_one(edit self, spot: Spot) {
+pub fn Stakes.pull_up_one(edit self, spot: Spot) {
   require @planted.has(spot)
 
   @carried += 1
