@@ -2,7 +2,8 @@
 import sockets { FakeSignals }
 import system { FakeEnv, FakeLog, FakeStdin, FakeStdout }
 import unix { FakeTerminal }
-import extra/tui { Pane, Run }
+import extra/tui { Frame, Pane, Run }
+import ./glacier { Glacier }
 
 with Env = FakeEnv.new(),
   Log = FakeLog.new(),
@@ -39,7 +40,7 @@ test "it says so if there's no terminal" {
 }
 
 // What a terminal of this type shows once these keys have been typed on glacier 3.
-fn shown_on(term: Str, keys: Str) -> List<Run> {
+fn screen_on(term: Str, keys: Str) -> Frame {
   run_as_written()
   Env.vars["TERM"] = term
   Env.arguments = ["--seed", "3"]
@@ -50,7 +51,11 @@ fn shown_on(term: Str, keys: Str) -> List<Run> {
   // The picture is gone once the program leaves the alternate screen.
   var pane = Pane.new(80, 24, 0)
   _ = pane.push(Stdout.out.cut_bytes("\x1b[?1049l").0)
-  pane.frame(0).runs().flat_map(line => line)
+  pane.frame(0)
+}
+
+fn shown_on(term: Str, keys: Str) -> List<Run> {
+  screen_on(term, keys).runs().flat_map(line => line)
 }
 
 fn is_invisible(run: Run) -> Bool {
@@ -74,4 +79,48 @@ test "on any terminal, nothing on any screen is drawn in its background's color"
 
 test "a terminal with 256 colors gets them" {
   expect shown_on("xterm-256color", " ").any(run => run.style.background == :numbered(255))
+}
+
+// Three rows of stakes, two, five and eight squares north of the hut, on the morning after.
+const three_rows = " rkk kkk kkk rz "
+
+// The two characters of the square that's this far east and north of glacier 3's hut.
+fn square_on(screen: Frame, east: Int, north: Int) -> Text {
+  hut = Glacier.new(3).hut
+  line = screen.text().lines()[1 + hut.y - north].char_list()
+  "{line[2 * (hut.x + east)]}{line[2 * (hut.x + east) + 1]}"
+}
+
+// A terminal that's drawn on without colors, for either reason.
+fn colorless_term() -> Str {
+  if each(true, false) { return "xterm" }
+  Env.vars["NO_COLOR"] = "1"
+  "xterm-256color"
+}
+
+test "without colors, stakes on stretching, calm and unsure ice look different" {
+  screen = screen_on(colorless_term(), three_rows)
+  expect screen.runs().all(line => line.all(run => run.style.background == :usual))
+  expect [square_on(screen, 0, 2), square_on(screen, 0, 5), square_on(screen, 4, 5)]
+    == ["│¶", ".¶", "?¶"]
+}
+
+test "without colors, a footprint still shows that its ice is stretching" {
+  expect square_on(screen_on(colorless_term(), "{three_rows}kk"), 0, 1) == "•│"
+}
+
+test "with or without colors, aiming at a square names its shading" {
+  term = if each(true, false) { colorless_term() } else { "xterm-256color" }
+  (keys, expected) = each(
+    (
+      "rkkkkkhhhh",
+      "A stake here moved 61.7 cm east and 2.0 cm north in a day. "
+        + "The ice is stretching: crevasses should run north to south.",
+    ),
+    ("rkkkkkhhhhlll", "The ice looks calm."),
+    ("rkkkkkhhhhlllllll", "You're unsure of the ice here."),
+  )
+
+  text = screen_on(term, "{three_rows}{keys}").text()
+  expect text.lines()[20..22].join(" ").trim() == expected
 }

@@ -313,3 +313,8 @@ test "the second fall brings up its stake too" {
   screen = screen_after("rllll j rlllljl", depth: 20)
   expect screen.contains("You fall again") and screen.contains("Stakes 24 ")
 }
+
+test "aiming at a stake that hasn't been read says that it will be, and names no shading" {
+  var state = on(Glacier.new(3))
+  expect message_on(press(edit state, "rkk kj")) == "This stake will be read at dawn."
+}
