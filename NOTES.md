@@ -1,8 +1,7 @@
 # Notes
 
 ## Open questions
-- Without colors, a stake, figure or footprint hides its square's shading, a read stake looks like an
-  unread one, and the last map doesn't show which ice stretches. Is that enough for 16-color terminals?
+None.
 
 ## Rules that must always hold
 1. A crevasse lies only where the ice is stretching, and runs across that stretch.
@@ -13,8 +12,10 @@
 5. Snow bridges weaken in the afternoon. I fall only through one that's too thin for the hour, and
    never through a square that I've probed.
 6. Every instrument can be reached and serviced, with a safe way home, within one day.
-7. The map shows me nothing that I haven't found out, until the season is over.
+7. The map and its words tell me nothing that I haven't found out, until the season is over.
 8. Planting and gathering within the rope's reach are always safe, and tell me nothing about the snow.
+9. Without colors, I can learn the shading of any square that a player with colors can, except on the
+   last map.
 
 ## Other rules
 - A square is 20 m wide. The flow is steady and moves the ice less than two meters a day, so
@@ -39,6 +40,11 @@
 - Every standing stake is read at dawn, wherever you slept. Its reading is a whole day's drift,
   however late it was planted. Aiming a row at a square shows the exact readings that were taken there.
 - Only a square that's on or beside a read stake is shaded, so rows four apart leave a blank line.
+- On every terminal, a square with just a stake, a footprint or a probe's `o` shows its shading's
+  symbol too, in a way that doesn't read as a figure.
+- Aiming names a square's shading after its readings, and all of that fits at 80 by 24. It names none
+  where the map shows none: off the ice, or at the surveyor, an instrument, a hole or a probed bridge.
+  Aiming at an unread stake says that it will be read at dawn.
 - Calm is an inference, and may be wrong. The guide says plainly that calm ice can still hide a
   crevasse, and fits on one screen.
 - A season is hard enough that the simple computer surveyor wins about half of them, while probing

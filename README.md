@@ -5,13 +5,14 @@ to the hut, and fresh snow has hidden every crevasse. A probe tells you about on
 an hour. Rows of stakes, left overnight, drift apart where the ice is stretching, which is where the
 crevasses are:
 
-    ? ? ? │ │ │ │ │ ? . . . . . . S!
-    ?  ¶±0 ¶++ ¶++ ¶+2 ¶-- ¶-4 ¶.
-    ? ? ? │ │ │ │ │ ? . . . . . .
+    │ │ │ │ ? . . . . . . S!
+    │ │¶++│¶+2.¶--.¶-4.¶.
+    │ │ │ │ ? . . . . . .
 
 The figure between two stakes (`¶`) is how many centimeters their gap grew. Hatching shows which way
-crevasses should run, `.` is calm ice, and `?` is unsure. Snow bridges soften from noon, so the way
-that you came may not take you home.
+crevasses should run, `.` is calm ice, and `?` is unsure. A stake, a footprint (`•`) or a probe's
+mark (`o`) shares its square with that shading. Where there's no room, aim at the square to be told it.
+Snow bridges soften from noon, so the way that you came may not take you home.
 
 ## Playing
 
@@ -20,7 +21,8 @@ that you came may not take you home.
     tmp/main --seed 3    # the same one each time
 
 It needs a terminal of at least 80 by 24, and opens with a one-page guide. With fewer than 256
-colors, or with `NO_COLOR` set, it's drawn without any.
+colors, or with `NO_COLOR` set, it's drawn without any. The last map then shows the crevasses, but
+not which ice stretches.
 
 | Key | Action | Time |
 |-|-|-|
@@ -90,5 +92,7 @@ off the ice; a crack that leaves the stretched ice; and a flow that doesn't sett
 - The screen is faithful: the hatching runs the right way, the readings and the time-lapse have the
   right size and direction, no stake drifts off the screen, a probed bridge has the right
   thickness, color and outlook, and the last map shows the crevasses that you walked over.
+- Without colors, you can learn any shading that a player with colors can, except on the last map.
+  A lone mark shows it, and aiming names it, along with the readings, at 80 by 24.
 - No mark is drawn in its background's color, whether the terminal has 16 colors or 256.
 - The keys, and the screen's advice on which to press and how far apart to plant.

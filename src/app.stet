@@ -1,4 +1,5 @@
 // A season, and the state of the interface around it.
+import ./chart
 import ./game { Event, Game, Refusal }
 import ./glacier { Glacier }
 import ./grid { Direction, Grid, grid_of }
@@ -47,7 +48,8 @@ pub fn App.move_row(edit self, row: Row, direction: Direction) {
 
 fn App.aim(edit self, row: Row) {
   @mode = :aiming(row)
-  @message = journal.of_square(@season, row.middle) else journal.aiming_advice
+  shading = chart.shading(@season, @strains, row.middle)
+  @message = journal.of_square(@season, row.middle, shading) else journal.aiming_advice
 }
 
 pub fn App.stop_aiming(edit self) {

@@ -82,6 +82,25 @@ pub fn ground(season: Game, spot: Spot) -> Run {
 }
 
 fn square(season: Game, spot: Spot, strain: Strain?) -> Run {
+  if cover(season, spot) is some(run) { return run }
+  shade = match strain {
+    none => fresh_snow
+    some(:calm) => calm
+    some(:doubtful) => doubtful
+    some(:breaking(run)) => breaking(run)
+  }
+
+  (text, color) = marking(season, spot, shade.text.char_list()[0]) else return shade
+  tile(text, color, shade.style.background)
+}
+
+// The estimate that the map shows for a square, if it shows one.
+pub fn shading(season: Game, strains: Grid<Strain?>, spot: Spot) -> Strain? {
+  if cover(season, spot) is none { strains.at(spot) } else { none }
+}
+
+// What's drawn in place of the snow and its shading, if anything is.
+fn cover(season: Game, spot: Spot) -> Run? {
   if spot == season.position { return surveyor }
   if spot == season.hut() { return hut }
   if season.terrain(spot) is not :ice { return ground(season, spot) }
@@ -91,29 +110,27 @@ fn square(season: Game, spot: Spot, strain: Strain?) -> Run {
   }
 
   if season.revealed() is some(truth) { return bare_ice(truth, spot, season.tracks.has(spot)) }
-  if season.probed.get(spot) is some(found) and found.is_bridge {
-    return bridge(found, season.time)
-  }
-
-  shade = match strain {
-    none => fresh_snow
-    some(:calm) => calm
-    some(:doubtful) => doubtful
-    some(:breaking(run)) => breaking(run)
-  }
-
-  (text, color) = marking(season, spot) else return shade
-  tile(text, color, shade.style.background)
+  found = try season.probed.get(spot)
+  if found.is_bridge { bridge(found, season.time) } else { none }
 }
 
-// What the surveyor has left on a square, or written on it.
-fn marking(season: Game, spot: Spot) -> (Text, Color)? {
-  footing = if season.probed.has(spot) { "o" } else if season.tracks.has(spot) { "•" } else { " " }
-  if season.stakes.planted.has(spot) {
-    return ("{footing}¶", if season.stakes.readings.has(spot) { stake_red } else { faint_ink })
+// What the surveyor has left on a square, or written on it. A lone mark leaves room for the
+// shading's symbol, which goes after an o, since ─o would read as a figure.
+fn marking(season: Game, spot: Spot, symbol: Char) -> (Text, Color)? {
+  footing: Char? = if season.probed.has(spot) {
+    'o'
+  } else if season.tracks.has(spot) {
+    '•'
+  } else {
+    none
   }
 
-  if footing != " " { return ("{footing} ", ink) }
+  if season.stakes.planted.has(spot) {
+    color = if season.stakes.readings.has(spot) { stake_red } else { faint_ink }
+    return ("{footing else symbol}¶", color)
+  }
+
+  if footing is some(mark) { return ("{mark}{symbol}", ink) }
   growth = try notebook.gap_growth(season.stakes.readings, spot)
   (gap_label(growth), if growth >= crevasses.breaking_stretch { stake_red } else { deep_blue })
 }

@@ -26,10 +26,10 @@ test "the map shows tracks, probes and stakes, and the gaps' growth the next day
   _ = season.plant(Row { middle: column(5), axis: :east_west })
   expect hut_row(season) == "H •¶o @    ¶R! ¶   ¶"
   _ = season.sleep()
-  expect hut_row(season) == "H •¶o @ +8 ¶R! ¶±0 ¶"
+  expect hut_row(season) == "H •¶o?@ +8?¶R!?¶±0?¶"
   _ = season.gather()
   _ = season.probe(:east)
-  expect hut_row(season) == "H • o @ 55? R!? ±0? "
+  expect hut_row(season) == "H •?o?@ 55? R!? ±0? "
 }
 
 test "a bridge that was only walked over looks like any other snow, until the season ends" {
@@ -112,10 +112,10 @@ test "a revealed map shows just the true crevasses, each with its sides drifting
 }
 
 test "the figure between two stakes is their gap's growth, down the map as well as across it" {
-  (per_row, figure) = each((15, "+3"), (-20, "-4"))
+  (per_row, figure, shade) = each((15, "+3", "?"), (-20, "-4", "."))
   season = surveyed(sheet(spot => Drift { east: i32(10 * spot.x), south: i32(per_row * spot.y) }))
   picture = drawn(season).text()
-  expect picture.lines()[10].contains("¶+2 ¶+2 ¶")
+  expect picture.lines()[10].contains("¶+2{shade}¶+2{shade}¶")
   expect picture.lines()[11].char_list()[40..42] == figure.char_list()
 }
 

@@ -1,7 +1,8 @@
 // The words for what happens.
 import ./day { Time, clock }
 import ./game { Ending, Event, Game, Refusal }
-import ./grid { Spot }
+import ./grid { Axis, Spot }
+import ./notebook { Strain }
 import ./snow { Snow }
 
 pub const arrival =
@@ -11,16 +12,34 @@ pub const arrival =
 pub const aiming_advice = "Roped to the sledge, you can ski out safely and plant anywhere in the "
   + "circle. Rows side by side, up to three squares apart, show the ice between them."
 
-// What's been measured at a square, if anything has.
-pub fn of_square(season: Game, spot: Spot) -> Text? {
+// What's known of a square, if anything is. At its longest, it just fills the message's two lines.
+pub fn of_square(season: Game, spot: Spot, shading: Strain?) -> Text? {
   var notes = List<Text>()
   if season.stakes.readings.get(spot) is some(drift) {
     east = distance(drift.east, "east", "west")
     notes.push("A stake here moved {east} and {distance(drift.south, "south", "north")} in a day.")
+  } else if season.stakes.planted.has(spot) {
+    notes.push("This stake will be read at dawn.")
   }
 
   if season.probed.get(spot) is some(found) { notes.push(of_snow(found, season.time)) }
+  if shading is some(strain) { notes.push(of_strain(strain)) }
   if notes.is_empty() { none } else { notes.join(" ") }
+}
+
+fn of_strain(strain: Strain) -> Text {
+  match strain {
+    :calm => "The ice looks calm."
+    :doubtful => "You're unsure of the ice here."
+    :breaking(run) => "The ice is stretching: crevasses should run {bearing(run)}."
+  }
+}
+
+table bearing(run: Axis) -> Str {
+  :east_west   => "east to west"
+  :north_south => "north to south"
+  :rising      => "southwest to northeast"
+  :falling     => "northwest to southeast"
 }
 
 fn distance(millimeters: Int, forward: Str, backward: Str) -> Text {

@@ -7,9 +7,9 @@ fn reading(east: i32, south: i32) -> Text? {
   middle = Spot { x: 20, y: 10 }
   var season = Game.new(sheet(_ => Drift { east, south }))
   _ = season.plant(Row { middle, axis: :east_west })
-  expect of_square(season, middle) is none
+  expect of_square(season, middle, none) == "This stake will be read at dawn."
   _ = season.sleep()
-  of_square(season, middle)
+  of_square(season, middle, none)
 }
 
 test "a stake's reading gives its drift to the millimeter, and the way that it went" {

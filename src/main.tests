@@ -102,11 +102,11 @@ test "without colors, stakes on stretching, calm and unsure ice look different" 
   screen = screen_on(colorless_term(), three_rows)
   expect screen.runs().all(line => line.all(run => run.style.background == :usual))
   expect [square_on(screen, 0, 2), square_on(screen, 0, 5), square_on(screen, 4, 5)]
-    == ["│¶", ".¶", "?¶"]
+    == ["\\¶", ".¶", "?¶"]
 }
 
 test "without colors, a footprint still shows that its ice is stretching" {
-  expect square_on(screen_on(colorless_term(), "{three_rows}kk"), 0, 1) == "•│"
+  expect square_on(screen_on(colorless_term(), "{three_rows}kk"), 0, 1) == "•\\"
 }
 
 test "with or without colors, aiming at a square names its shading" {

@@ -6,7 +6,6 @@ import extra/tui { Color, Frame }
 import ./app { App }
 import ./flow { Drift }
 import ./game { Game }
-import ./glacier { Glacier }
 import ./grid { Axis, Spot, grid_of }
 import ./notebook { Strain }
 import ./samples { sheet }

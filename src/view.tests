@@ -89,7 +89,7 @@ test "a row is aimed, planted, read and gathered" {
   expect screen_after("rlllll").contains("@  ▼   ▼  [▼R! ▼   ▼      ░░")
   expect screen_after("rlllllt").contains("@         [▼R!            ░░")
   expect screen_after("rlllll r").contains("Stakes 25")
-  expect screen_after("rlllll rz ").contains("¶+8 ¶")
+  expect screen_after("rlllll rz ").contains("¶+8?¶")
   expect screen_after("rlllll rz g").contains("You gather 5 stakes")
 }
 
