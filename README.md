@@ -95,4 +95,5 @@ off the ice; a crack that leaves the stretched ice; and a flow that doesn't sett
 - Without colors, you can learn any shading that a player with colors can, except on the last map.
   A lone mark shows it, and aiming names it, along with the readings, at 80 by 24.
 - No mark is drawn in its background's color, whether the terminal has 16 colors or 256.
-- The keys, and the screen's advice on which to press and how far apart to plant.
+- The keys, and the screen's advice on which to press, how far apart to plant and how far to trust
+  calm ice.

@@ -39,7 +39,8 @@ pub fn show() {
       "are read at dawn. The figure between two is how many centimeters their gap grew (++ is "
         + "10 or more). Ice cracks where it stretches by 5 or more in any direction, and the "
         + "crevasses run across the stretch, as the hatching does. One row can't feel a sideways "
-        + "pull, so plant several, about three squares apart. The shading is only an estimate.",
+        + "pull, so plant several, about three squares apart. The shading is only an estimate: "
+        + "calm ice can still hide a crevasse. Aim a row at a square to have its shading named.",
     )
     ui.column(() => {
       paragraph(

@@ -134,6 +134,10 @@ test "the guide fits the screen, and costs no time" {
   expect screen_after("? ") == screen_after("")
 }
 
+test "the guide says that calm ice can still hide a crevasse" {
+  expect screen_after("?").lines().join(" ").contains("calm ice can still hide a crevasse")
+}
+
 test "whatever is pressed, everything fits the screen" (choices: List<u8>, depth: snow.Depth) {
   set_time_limit(120s)
   var state = on_channel(depth), session = ui.Session.new((80, 24))
