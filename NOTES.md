@@ -1,7 +1,8 @@
 # Notes
 
 ## Open questions
-None.
+- On day 5, planting and aiming still say that a stake will be read at dawn, though the season ends
+  first. Should they say so?
 
 ## Rules that must always hold
 1. A crevasse lies only where the ice is stretching, and runs across that stretch.
