@@ -1,8 +1,7 @@
 # Notes
 
 ## Open questions
-- On day 5, planting and aiming still say that a stake will be read at dawn, though the season ends
-  first. Should they say so?
+None.
 
 ## Rules that must always hold
 1. A crevasse lies only where the ice is stretching, and runs across that stretch.
@@ -13,10 +12,13 @@
 5. Snow bridges weaken in the afternoon. I fall only through one that's too thin for the hour, and
    never through a square that I've probed.
 6. Every instrument can be reached and serviced, with a safe way home, within one day.
-7. The map and its words tell me nothing that I haven't found out, until the season is over.
+7. The map and its words tell me nothing that I haven't found out, until the season is over. Nor do
+   routes, times and marks.
 8. Planting and gathering within the rope's reach are always safe, and tell me nothing about the snow.
 9. Without colors, I can learn the shading of any square that a player with colors can, except on the
    last map.
+10. A step that's called proven never ends in a fall, and Space takes no other kind.
+11. Following a route leaves the season exactly as walking the same steps by hand would.
 
 ## Other rules
 - A square is 20 m wide. The flow is steady and moves the ice less than two meters a day, so
@@ -46,11 +48,36 @@
 - Aiming names a square's shading after its readings, and all of that fits at 80 by 24. It names none
   where the map shows none: off the ice, or at the surveyor, an instrument, a hole or a probed bridge.
   Aiming at an unread stake says that it will be read at dawn.
+- On day 5, planting is still allowed. Planting, aiming at an unread stake and the advice on aiming
+  say that the season ends before the stake can be read.
 - Calm is an inference, and may be wrong. The guide says plainly that calm ice can still hide a
-  crevasse, and fits on one screen.
+  crevasse. Each of its two pages fits on one screen, and one Space closes it from either.
 - A season is hard enough that the simple computer surveyor wins about half of them, while probing
   alone and luck alone win few.
 - The time-lapse magnifies the drift 100 times, or less if that would take a stake off the map.
 - Instruments stand on ice that can't crack, at least 15 steps from the hut. Each has a route of at
   most 40 steps that holds all day and crosses at most four squares of stretching ice.
+- A step is judged for the time at which it would begin, and is the first of these that fits. Routes
+  take only the last three, and no other ice.
+  - Barred: into a hole, or onto a probed bridge that's too thin by then.
+  - Proven: onto the hut, an instrument or a probed square. Or onto a footprint, if a bridge needs no
+    more snow than it did at one of the earlier steps onto that square, on any day.
+  - Calm: onto ice that's shaded calm.
+  - Lapsed: onto any other footprint.
+- An unprobed footprint that isn't proven right now is `×`, even on calm ice, and keeps its shading or
+  stake. The last map shows the truth, so its footprints are all alike.
+- Away from the hut, the status line gives the minutes of the quickest wholly proven way home, and the
+  last minute today at which any such way could start, arriving by 20:00. If there's none now, it
+  gives the least that the walk could take, and says that no way is proven. Once the season is over,
+  it gives just that estimate.
+- The planner opens with its cursor on the hut, and takes no time. Tab goes from each of W, R, S, C
+  and the hut to the next, and from any other square to W.
+- The best route leaves now and arrives by 20:00. It has the fewest lapsed steps, then the fewest calm
+  ones, then the fewest steps. Where two such routes part, north comes before south, west and east.
+- The three kinds of step look different without colors. The message gives the arrival time and the
+  counts of calm and lapsed steps, or says that all is proven. With the cursor on an unprobed
+  footprint, even the one underfoot, it also says until what hour that's proven.
+- If there's no route, or the cursor is on the surveyor, the planner says so, and Space and `c` do
+  nothing. Otherwise both close it. Space stops before the first step that isn't proven, and `c`
+  before the first lapsed one, naming its direction and kind. A fall or the season's end stops either.
 - A season isn't saved. The next glacier is the one with the next seed.
