@@ -49,7 +49,7 @@ pub fn App.move_row(edit self, row: Row, direction: Direction) {
 fn App.aim(edit self, row: Row) {
   @mode = :aiming(row)
   shading = chart.shading(@season, @strains, row.middle)
-  @message = journal.of_square(@season, row.middle, shading) else journal.aiming_advice
+  @message = journal.of_square(@season, row.middle, shading) else journal.aiming_advice(@season)
 }
 
 pub fn App.stop_aiming(edit self) {

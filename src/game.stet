@@ -122,6 +122,8 @@ pub fn Game.site_at(self, spot: Spot) -> Site? {
 
 pub fn Game.is_at_hut(self) -> Bool { @position == @glacier.hut }
 
+pub fn Game.is_last_day(self) -> Bool { @today == last_day }
+
 pub fn Game.is_work_done(self) -> Bool {
   @glacier.sites.all(site => @serviced.has(site.instrument))
 }
@@ -388,7 +390,7 @@ pub fn Game.service(edit self) -> Event {
 
 // How the season would end if the surveyor stopped for the night here, or none if it would go on.
 pub fn Game.ending_tonight(self) -> Ending? {
-  if @today == last_day { return :out_of_days }
+  if @is_last_day() { return :out_of_days }
   if @is_at_hut() or @has_bivouac { none } else { :stranded }
 }
 

@@ -9,8 +9,15 @@ pub const arrival =
   "Fresh snow has hidden every crevasse. Service each instrument marked ! and get "
     + "back to the hut. Stakes planted today can be read tomorrow."
 
-pub const aiming_advice = "Roped to the sledge, you can ski out safely and plant anywhere in the "
-  + "circle. Rows side by side, up to three squares apart, show the ice between them."
+pub fn aiming_advice(season: Game) -> Text {
+  outlook = if season.is_last_day() {
+    "But the season ends before a stake that's planted today can be read."
+  } else {
+    "Rows side by side, up to three squares apart, show the ice between them."
+  }
+
+  "Roped to the sledge, you can ski out safely and plant anywhere in the circle. {outlook}"
+}
 
 // What's known of a square, if anything is. At its longest, it just fills the message's two lines.
 pub fn of_square(season: Game, spot: Spot, shading: Strain?) -> Text? {
@@ -19,7 +26,13 @@ pub fn of_square(season: Game, spot: Spot, shading: Strain?) -> Text? {
     east = distance(drift.east, "east", "west")
     notes.push("A stake here moved {east} and {distance(drift.south, "south", "north")} in a day.")
   } else if season.stakes.planted.has(spot) {
-    notes.push("This stake will be read at dawn.")
+    notes.push(
+      if season.is_last_day() {
+        "The season ends before this stake can be read."
+      } else {
+        "This stake will be read at dawn."
+      }
+    )
   }
 
   if season.probed.get(spot) is some(found) { notes.push(of_snow(found, season.time)) }
@@ -55,6 +68,9 @@ pub fn of_event(season: Game, event: Event) -> Text {
         + "by {clock(season.time)}{salvage}, and the rope is badly frayed."
     }
     :probed(found) => of_snow(found, season.time)
+    :planted(count) if season.is_last_day() =>
+      "You plant {count.with_noun("stake", "stakes")}, but the season ends before "
+        + "{if count == 1 { "it" } else { "they" }} can be read."
     :planted(count) => "You plant {count.with_noun("stake", "stakes")}, to be read at dawn."
     :gathered(count) => "You gather {count.with_noun("stake", "stakes")}, and keep the readings."
     :serviced(instrument) if season.is_work_done() =>

@@ -322,3 +322,23 @@ test "aiming at a stake that hasn't been read says that it will be, and names no
   var state = on(Glacier.new(3))
   expect message_on(press(edit state, "rkk kj")) == "This stake will be read at dawn."
 }
+
+test "on day 5, planting and aiming say that the season ends before a stake can be read" {
+  var state = on(Glacier.new(3))
+  expect message_on(press(edit state, "zzzzr"))
+    .ends_with("the season ends before a stake that's planted today can be read.")
+
+  planted = press(edit state, "kk ")
+  expect planted.contains("Day 5") and shows(planted, "06:10", carried: 25)
+  expect message_on(planted) == "You plant 5 stakes, but the season ends before they can be read."
+  expect message_on(press(edit state, "kj")) == "The season ends before this stake can be read."
+  expect message_on(press(edit state, "ll "))
+    == "You plant 1 stake, but the season ends before it can be read."
+}
+
+test "a stake that's planted on day 4 is still read" {
+  var state = on(Glacier.new(3))
+  expect message_on(press(edit state, "zzzrkk ")) == "You plant 5 stakes, to be read at dawn."
+  expect message_on(press(edit state, "kj")) == "This stake will be read at dawn."
+  expect message_on(press(edit state, "z rkk")).starts_with("A stake here moved")
+}
