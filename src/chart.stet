@@ -120,7 +120,7 @@ fn marking(season: Game, spot: Spot, symbol: Char) -> (Text, Color)? {
   footing: Char? = if season.probed.has(spot) {
     'o'
   } else if season.tracks.has(spot) {
-    '•'
+    if season.is_proven(spot, season.time) { '•' } else { '×' }
   } else {
     none
   }
@@ -163,14 +163,23 @@ fn bare_ice(truth: Glacier, spot: Spot, is_tracked: Bool) -> Run {
   tile(if is_tracked { "• " } else { "  " }, ink, :numbered(if is_stretching { 153 } else { 195 }))
 }
 
+// This just fills the screen's width.
 pub fn legend() -> List<Run> {
-  [
+  explained([
     (calm, "calm"),
     (doubtful, "unsure"),
     (breaking(:rising), "stretching"),
-    (tile(" ¶", stake_red, snow_white), "stake"),
+    (tile("¶ ", stake_red, snow_white), "stake"),
     (tile("o ", ink, snow_white), "solid"),
     (tile("• ", ink, snow_white), "walked"),
+    (tile("× ", ink, snow_white), "lapsed"),
     (bridge(Snow { depth: 55, is_bridge: true }, day.dawn), "bridge"),
-  ].flat_map(((sample, meaning)) => [sample, Run { text: " {meaning}  " }])
+  ])
+}
+
+fn explained(samples: [(Run, Text)]) -> List<Run> {
+  samples.flat_map(((sample, meaning)) => {
+    gap = if sample.text.ends_with(" ") { "" } else { " " }
+    [sample, Run { text: "{gap}{meaning}  " }]
+  })
 }

@@ -77,7 +77,7 @@ test "the hatching runs across the pull, both as estimated and as revealed" {
 // Walks at random, on any snow that holds, and stops once it has crossed three bridges.
 fn wander(edit season: Game, truth: Glacier) {
   var rng = random.new(0)
-  while season.tracks.count(spot => truth.ice.crevasses.has(spot)) < 3
+  while season.tracks.count((spot, _) => truth.ice.crevasses.has(spot)) < 3
       or truth.ice.crevasses.has(season.position) {
     direction = grid.Direction.all[rng.below(4)]
     ahead = season.position.next(direction) else continue

@@ -5,7 +5,7 @@ part secrecy
 import ./day { Time }
 import ./glacier { Glacier, Instrument, Site }
 import ./grid { Direction, Spot }
-import ./snow { Snow }
+import ./snow { Depth, Snow }
 import ./stakes { Row, Stakes }
 import ./valley { Terrain }
 
@@ -49,7 +49,8 @@ pub type Game {
   pub readonly today: Int = 1,
   pub readonly time: Time = day.dawn,
   pub readonly probed: Map<Spot, Snow> = Map(),
-  pub readonly tracks: Set<Spot> = Set(),
+  // The squares that have been stepped onto, and the most snow that a bridge needed at those steps.
+  pub readonly tracks: Map<Spot, Depth> = Map(),
   // The bridges that the surveyor has fallen through.
   pub readonly holes: Set<Spot> = Set(),
   pub readonly stakes: Stakes = Stakes.new(),
@@ -136,6 +137,26 @@ pub fn Game.revealed(self) -> read Glacier? {
   @glacier
 }
 
+// The weakest snow that could lie under a footprint, if that's all that is known of this square.
+pub fn Game.footprint(self, spot: Spot) -> Snow? {
+  if @holes.has(spot) or @probed.has(spot) or @is_landmark(spot) { return none }
+  Snow { depth: try @tracks.get(spot), is_bridge: true }
+}
+
+fn Game.is_landmark(self, spot: Spot) -> Bool { spot == @glacier.hut or @site_at(spot) is not none }
+
+// Whether the surveyor knows that a step onto this square can't be taken at this time.
+pub fn Game.is_barred(self, spot: Spot, time: Time) -> Bool {
+  @holes.has(spot) or (@probed.get(spot) is some(known) and not known.holds(time))
+}
+
+// Whether the surveyor knows that this square will hold a step that begins at this time.
+pub fn Game.is_proven(self, spot: Spot, time: Time) -> Bool {
+  if @is_barred(spot, time) { return false }
+  if @footprint(spot) is some(weakest) { return weakest.holds(time) }
+  @is_landmark(spot) or @probed.has(spot)
+}
+
 // A bridge is judged by the time at which the step begins, which is the time that the player sees.
 pub fn Game.walk(edit self, direction: Direction) -> Event {
   spec ahead = (old @position).next(direction)
@@ -200,9 +221,10 @@ pub fn Game.walk(edit self, direction: Direction) -> Event {
   if @probed.get(target) is some(known) and not known.holds(@time) { fail Refusal.too_thin(known) }
   if not @glacier.snow(target).holds(@time) { return @fall_into(target) }
 
+  needed = snow.depth_needed(@time)
+  @tracks[target] = max(needed, @tracks.get(target) else needed)
   @time = arrival
   @position = target
-  @tracks.add(target)
   if @is_at_hut() and @is_work_done() { @ending = :home_safe }
   :walked
 }

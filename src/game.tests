@@ -189,3 +189,42 @@ test "the rope reaches 12 squares to the north as well, and less toward a corner
   game.march(:east, 3)
   expect game.gather() == :gathered(4) and game.stakes.planted.keys() == [Spot { x: 12, y: 8 }]
 }
+
+test "a footprint is proven while a bridge needs no more snow than it did at a step onto it" {
+  (stepped, last_proven) = each(
+    (day.dawn + 20, day.noon - 1),
+    (day.noon - 5, day.noon - 1),  // This step ends at noon, but it's judged as it begins.
+    (day.noon, 13 * day.hour - 1),
+    (15 * day.hour - 5, 15 * day.hour - 1),
+    (15 * day.hour, day.dusk),
+  )
+
+  var game = at_the_crevasse(80)
+  game.wait_until(stepped)
+  game.march(:east, 1)
+  spot = game.position
+  for time in day.dawn..=day.dusk { expect game.is_proven(spot, time) == (time <= last_proven) }
+
+  // Neither a night nor a step on the next morning takes anything from that.
+  game.march(:east, 1)
+  _ = game.sleep()
+  game.march(:west, 1)
+  for time in day.dawn..=day.dusk { expect game.is_proven(spot, time) == (time <= last_proven) }
+}
+
+test "the hut, an instrument and a probed square are proven, until a bridge is too thin" {
+  var game = at_the_crevasse(55)
+  _ = game.probe(:east)
+  _ = game.probe(:west)
+  expect [0, 1, 2, 4, 5, 6].filter(x => game.is_proven(column(x), day.dusk)) == [0, 2, 6]
+  expect game.is_proven(column(4), 13 * day.hour - 1) and game.is_barred(column(4), 13 * day.hour)
+}
+
+test "a footprint that has become a hole is barred, even in the morning" {
+  var game = at_the_crevasse(45)
+  game.march(:east, 2)
+  game.wait_until(day.noon + day.step_time)
+  expect game.position == column(5) and game.walk(:west) is :fell(_, _)
+  expect game.is_barred(column(4), day.dawn) and not game.is_proven(column(4), day.dawn)
+  expect game.footprint(column(4)) is none
+}

@@ -124,3 +124,13 @@ test "with or without colors, aiming at a square names its shading" {
   text = screen_on(term, "{three_rows}{keys}").text()
   expect text.lines()[20..22].join(" ").trim() == expected
 }
+
+test "with or without colors, a footprint that isn't proven has a character of its own" {
+  term = if each(true, false) { colorless_term() } else { "xterm-256color" }
+  (later, proven, lapsed) = each(("", 0, 7), ("zy", 7, 0), ("jk", 1, 6))
+  lines = screen_on(term, " kkkllkkwadkwad{later}").text().lines().map(line => "{line}")
+  map = lines[1..18].join("")
+  expect (map.count("•"), map.count("×")) == (proven, lapsed)
+  expect lines[18].trim()
+    == ". calm  ? unsure  / stretching  ¶ stake  o solid  • walked  × lapsed  55 bridge"
+}

@@ -75,7 +75,12 @@ fn check_square(state: App, map: Frame, spot: Spot) -> Look? {
 
   var marks = List<Str>()
   if has_stake { marks.push("¶") }
-  if season.probed.has(spot) { marks.push("o") } else if season.tracks.has(spot) { marks.push("•") }
+  if season.probed.has(spot) {
+    marks.push("o")
+  } else if season.tracks.has(spot) {
+    marks.push(if season.is_proven(spot, season.time) { "•" } else { "×" })
+  }
+
   expect marks.all(mark => text.contains(mark))
   if marks.size == 1 { expect text.contains(look.symbol) }
   expect text is not "─o" | ".o"  // These would read as -0 and .0.
@@ -92,12 +97,15 @@ test "any shading can be learned without colors, whatever has been done on its s
   (unread, read, gathered, figure) = ("rkk r", "rkk rz ", "rkk rz g", "rkkl rz ")
   _ = press(edit state, each("", unread, read, gathered, figure))
   (walked, probed) = ("kkj", "kw")
-  _ = press(edit state, each("", walked, probed, "{probed}kj"))
+  lapsed = "{walked}adhwahwa"  // Six probes of other squares take until the afternoon.
+  footing = each("", walked, probed, "{probed}kj", lapsed)
+  _ = press(edit state, footing)
 
   strain = each([Strain.calm, Strain.doubtful] + Axis.all.map(run => Strain.breaking(run)))
   state.strains = grid_of(_ => strain)
   map = press(edit state, "")
   expect check_square(state, map, spot) == look_of(strain)
+  expect square_on(map, spot).0.contains("×") == (footing == lapsed)
 }
 
 test "on a real glacier, aiming names the shading of just the squares that are tinted" {
