@@ -1,0 +1,77 @@
+// Routes over the glacier, worked out from just what the surveyor has found out.
+import ./day { Time }
+import ./game { Game }
+import ./grid { Direction, Grid, Spot }
+import ./notebook { Strain }
+
+// The kinds of step that a route may take.
+pub type Footing = proven | calm | lapsed
+
+pub data Step { direction: Direction, onto: Spot, footing: Footing }
+
+// The kind of a step onto this square that begins at this time, or none if no route may take it.
+pub fn footing_at(season: Game, strains: Grid<Strain?>, spot: Spot, time: Time) -> Footing? {
+  if season.is_barred(spot, time) { return none }
+  if season.is_proven(spot, time) { return :proven }
+  if season.terrain(spot) is :ice and strains.at(spot) == :calm { return :calm }
+  if season.tracks.has(spot) { :lapsed } else { none }
+}
+
+// The route that leaves now and arrives by dusk with the fewest lapsed steps, then the fewest calm
+// ones, then the fewest steps.
+pub fn best(season: Game, strains: Grid<Strain?>, goal: Spot) -> List<Step>? {
+  search(
+    season.position,
+    goal,
+    season.time,
+    (spot, time) => footing_at(season, strains, spot, time),
+  )
+}
+
+// A route's lapsed steps, and then its calm ones, so that the lesser risk is the better.
+type Risk = (Int, Int)
+
+fn with_step(risk: Risk, footing: Footing) -> Risk {
+  match footing {
+    :proven => risk
+    :calm => (risk.0, risk.1 + 1)
+    :lapsed => (risk.0 + 1, risk.1)
+  }
+}
+
+type Route { end: Spot, risk: Risk, steps: List<Step> }
+
+// Lengthens every route by a step at a time. No footing improves during the day, so a later route
+// to a square is worth keeping only if it's less risky. The earlier one goes on too, since it may
+// reach a bridge that the later one would miss.
+fn search(
+  start: Spot,
+  goal: Spot,
+  leaving: Time,
+  judge: fn(Spot, Time) -> Footing?,
+) -> List<Step>? {
+  var least = Map<Spot, Risk>(), found: List<Step>? = none
+  var frontier: List<Route> = [Route { end: start, risk: (0, 0), steps: [] }]
+  least[start] = (0, 0)
+  while not frontier.is_empty() {
+    for route in replace(edit frontier, []) {
+      if route.end == goal { found = route.steps }
+      time = leaving + route.steps.size * day.step_time
+      if time + day.step_time > day.dusk { continue }
+      for direction in Direction.all {
+        onto = route.end.next(direction) else continue
+        footing = judge(onto, time) else continue
+        risk = with_step(route.risk, footing)
+        if least.get(onto) is some(known) and known <= risk { continue }
+        least[onto] = risk
+        steps = route.steps + [Step { direction, onto, footing }]
+        frontier.push(Route { end: onto, risk, steps })
+      }
+    }
+
+    // These are all as long as each other, so a square needs only its least risky one.
+    frontier.retain(route => least.get(route.end) == route.risk)
+  }
+
+  found
+}

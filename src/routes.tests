@@ -1,0 +1,167 @@
+// Compares the routes with a slow model, which keeps its own diary of what the surveyor has done.
+import random { Rng }
+import ./glacier { Glacier }
+import ./grid { grid_of }
+import ./samples { channel, column, still_sheet }
+import ./snow { Snow }
+import ./stakes { Row }
+
+type Diary {
+  season: Game,
+  strains: Grid<Strain?>,
+  // When each step onto a square began, on any day.
+  steps: Grid<List<Int>> = grid_of(_ => List<Int>()),
+  probes: Map<Spot, Snow> = Map(),
+  holes: List<Spot> = [],
+}
+
+table needs(time: Int) -> Int {
+  0..=719   => 40
+  720..=779 => 50
+  780..=839 => 60
+  840..=899 => 70
+  else      => 80
+}
+
+fn Diary.footing(self, spot: Spot, time: Int) -> Footing? {
+  if @holes.has(spot) { return none }
+  if @probes.get(spot) is some(found) {
+    return if found.is_bridge and found.depth < needs(time) { none } else { :proven }
+  }
+
+  if spot == @season.hut() or @season.sites().any(site => site.spot == spot) { return :proven }
+  if @steps.at(spot).any(earlier => needs(time) <= needs(earlier)) { return :proven }
+  if @season.terrain(spot) is :ice and @strains.at(spot) == :calm { return :calm }
+  if @steps.at(spot).is_empty() { none } else { :lapsed }
+}
+
+// Lapsed steps, calm steps and all steps.
+type Score = (Int, Int, Int)
+
+// The best score for each square, of every walk of every length, even those that double back.
+fn Diary.scores(self) -> Map<Spot, Score> {
+  var now = Map<Spot, Score>()
+  now[@season.position] = (0, 0, 0)
+  var overall = copy now
+  for time in @season.time..=1195 by 5 {
+    for from, (lapsed, calm, steps) in replace(edit now, Map()) {
+      for spot in from.neighbors() {
+        score = match @footing(spot, time) {
+          none => continue
+          some(:proven) => (lapsed, calm, steps + 1)
+          some(:calm) => (lapsed, calm + 1, steps + 1)
+          some(:lapsed) => (lapsed + 1, calm, steps + 1)
+        }
+
+        now[spot] = min(score, now.get(spot) else score)
+        overall[spot] = min(score, overall.get(spot) else score)
+      }
+    }
+  }
+
+  overall
+}
+
+// Checks that the route joins up and names each step rightly, and returns its score.
+fn Diary.score_of(self, route: [Step], goal: Spot) -> Score {
+  var spot = @season.position
+  for at, step in route {
+    expect spot.next(step.direction) == step.onto
+    expect @footing(step.onto, @season.time + 5 * at) == step.footing
+    spot = step.onto
+  }
+
+  expect spot == goal
+  (
+    route.count(step => step.footing is :lapsed),
+    route.count(step => step.footing is :calm),
+    route.size,
+  )
+}
+
+fn Diary.walk(edit self, direction: Direction) {
+  (time, ahead) = (@season.time, @season.position.next(direction) else return)
+  event = @season.walk(direction) catch _ { return }
+  if event is :walked { @steps.set(ahead, @steps.at(ahead) + [time]) } else { @holes.push(ahead) }
+}
+
+// Walks a little way or probes, and has at most one fall. It probes most of the bridges that it
+// meets, and planting takes the clock off the five-minute marks.
+fn Diary.wander(edit self, truth: Glacier, edit rng: Rng) {
+  direction = Direction.all[rng.below(5) % 4]
+  if rng.chance(0.1) {
+    _ = @season.plant(Row { middle: @season.position, axis: :east_west }) catch _ {}
+  }
+
+  for _ in 0..rng.between(1, 4) {
+    ahead = @season.position.next(direction) else return
+    under = truth.snow(ahead)
+    if rng.chance(if under.is_bridge { 0.4 } else { 0.01 }) {
+      if (@season.probe(direction) catch _ { return }) is :probed(found) { @probes[ahead] = found }
+    }
+
+    if under.holds(@season.time) or @holes.is_empty() { @walk(direction) }
+  }
+}
+
+// Looks at a season now and then, over two days on a real glacier with a patchwork of shading.
+fn at_many_times(seed: u32, look: fn(Diary)) {
+  var rng = random.new(seed)
+  truth = Glacier.new(seed)
+  calm_share = rng.float()
+  strains = grid_of(_ => some(if rng.chance(calm_share) { Strain.calm } else { Strain.doubtful }))
+  var diary = Diary { season: Game.new(truth), strains }
+  for _ in 0..2 {
+    bedtime = rng.between(13 * 60, 20 * 60 - 5)
+    while diary.season.time <= bedtime {
+      diary.wander(truth, edit rng)
+      if rng.chance(0.06) { look(diary) }
+    }
+
+    look(diary)
+    _ = diary.season.sleep()
+  }
+}
+
+test "the route to any square is as good as the best of all walks" {
+  set_time_limit(120s)
+  at_many_times(u32(each(0..40)), diary => {
+    scores = diary.scores()
+    for goal in grid.spots {
+      if not diary.season.tracks.has(goal) and (goal.x + 3 * goal.y) % 11 != 0 { continue }
+      route = best(diary.season, diary.strains, goal)
+      expect route.map(steps => diary.score_of(steps, goal)) == scores.get(goal)
+    }
+  })
+}
+
+const all_calm = grid_of(_ => some(Strain.calm))
+
+fn directions(route: List<Step>?) -> Text {
+  (route else return "none").map(step => step.direction.name[..1]).join("")
+}
+
+test "where two equal routes part, north comes before south, west and east" {
+  var season = Game.new(still_sheet())
+  expect directions(best(season, all_calm, Spot { x: 22, y: 13 })) == "nnnee"
+  expect directions(best(season, all_calm, Spot { x: 18, y: 14 })) == "nnww"
+  for _ in 0..3 { _ = season.walk(:north) }
+  _ = season.walk(:east)
+  _ = season.walk(:east)
+  expect directions(best(season, all_calm, Spot { x: 24, y: 15 })) == "ssee"
+}
+
+test "a calm shortcut is taken only when the proven way around would miss the bridge" {
+  // The surveyor leaves a loop of footprints around column 2, and probes the bridge in column 4.
+  var season = Game.new(channel(45))
+  for direction in [Direction.east, :south, :east, :east, :north] { _ = season.walk(direction) }
+  _ = season.probe(:east)
+  for direction in [Direction.south, :west, :west, :north, :west] { _ = season.walk(direction) }
+  (leaving, expected) =
+    each((11 * 60 + 30, "eseene"), (11 * 60 + 40, "eeee"), (11 * 60 + 50, "none"))
+  while season.time < leaving {
+    _ = season.walk(if season.is_at_hut() { :east } else { :west })
+  }
+
+  expect season.is_at_hut() and directions(best(season, all_calm, column(4))) == expected
+}
