@@ -135,6 +135,47 @@ test "the route to any square is as good as the best of all walks" {
   })
 }
 
+// The minutes of the quickest wholly proven way home that starts at this time.
+fn Diary.minutes_home(self, leaving: Int) -> Int? {
+  var reached = Set.of([@season.position])
+  for time in leaving..=1200 by 5 {
+    if reached.has(@season.hut()) { return time - leaving }
+    ahead = reached.keys().flat_map(spot => spot.neighbors())
+    reached = Set.of(ahead.filter(spot => @footing(spot, time) == :proven))
+  }
+
+  none
+}
+
+test "the way home is the quickest that's proven, and no later minute has any" {
+  set_time_limit(120s)
+  at_many_times(u32(each(0..12)), diary => {
+    way = way_home(diary.season)
+    expect way?.minutes == diary.minutes_home(diary.season.time)
+    starts = List.filled_by(1201 - diary.season.time, wait => diary.season.time + wait)
+    expect way?.leave_by == starts.last_where(time => diary.minutes_home(time) is not none)
+  })
+}
+
+test "the last start may be by a longer way than the quickest" {
+  // Column 2 is only walked, in the morning, and then a way around it is probed.
+  var season = Game.new(channel(90))
+  for direction in [Direction.east, :east, :east] { _ = season.walk(direction) }
+  expect way_home(season) == WayHome { minutes: 15, leave_by: 11 * 60 + 54 }
+  _ = season.walk(:west)
+  _ = season.walk(:west)
+  _ = season.probe(:south)
+  _ = season.walk(:south)
+  _ = season.probe(:north)
+  for _ in 0..2 {
+    _ = season.probe(:east)
+    _ = season.walk(:east)
+  }
+
+  _ = season.walk(:north)
+  expect way_home(season) == WayHome { minutes: 15, leave_by: 19 * 60 + 35 }
+}
+
 const all_calm = grid_of(_ => some(Strain.calm))
 
 fn directions(route: List<Step>?) -> Text {

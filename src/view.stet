@@ -8,6 +8,7 @@ import ./game { Game }
 import ./grid { Direction }
 import ./guide
 import ./journal
+import ./routes
 import ./snow
 import ./stakes { Row }
 import ./timelapse
@@ -207,9 +208,7 @@ fn footer(season: Game, message: Str) {
   rope = if season.holes.is_empty() { "sound" } else { "frayed" }
   bivouac = if season.has_bivouac { "packed" } else { "used" }
   ui.row(gap: 1, () => {
-    ui.label(
-      "Stakes {season.stakes.carried}   Rope {rope}   Bivouac {bivouac}   {way_home(season)}"
-    )
+    ui.label("Stakes {season.stakes.carried}  Rope {rope}  Bivouac {bivouac}  {way_home(season)}")
     ui.spacer()
     for site in season.sites() {
       badge = chart.instrument_tile(site.instrument, season.serviced.has(site.instrument))
@@ -220,10 +219,15 @@ fn footer(season: Game, message: Str) {
   ui.column(height: :fixed(2), () => ui.text(message, style: bold))
 }
 
-// This allows for no detours, since it can't know which the player will need.
+// At its longest, this just fills the status line.
 fn way_home(season: Game) -> Text {
   if season.is_at_hut() { return "At the hut" }
-  "Hut {season.position.steps_to(season.hut()) * day.step_time}+ min away"
+
+  // This allows for no detours, since it can't know which the player will need.
+  estimate = "Hut {season.position.steps_to(season.hut()) * day.step_time}+ min"
+  if season.ending is not none { return "{estimate} away" }
+  way = routes.way_home(season) else return "{estimate}, no way proven"
+  "Hut {way.minutes} min, leave by {day.clock(way.leave_by)}"
 }
 
 fn key_hints(hints: [(Text, Text)]) {

@@ -1,6 +1,6 @@
 // A Session runs the view with no terminal.
 import ./flow { Drift }
-import ./glacier { Glacier }
+import ./glacier { Glacier, Site }
 import ./grid { Spot }
 import ./notebook
 import ./samples { channel, sheet, still_sheet }
@@ -151,9 +151,29 @@ test "whatever is pressed, everything fits the screen" (choices: List<u8>, depth
   }
 }
 
-test "the least time that it would take to get home is shown" {
-  expect screen_after("").contains("At the hut")
-  expect screen_after("llj").contains("Hut 15+ min away")
+test "the status line gives the proven way home, or else the least time that it would take" {
+  (keys, expected) = each(
+    ("", "At the hut"),
+    ("kkkll", "Hut 25 min, leave by 11:44"),
+    ("kkkllkkwadkwad", "Hut 40+ min, no way proven"),
+    ("kkkllkkwadkwadzy", "Hut 40 min, leave by 11:29"),
+    ("kadkadkadwlwdhjjk", "Hut 10 min, leave by 19:50"),
+    ("kkkllzyzy", "Hut 25+ min away"),  // The season is over.
+  )
+
+  var state = on(Glacier.new(3))
+  expect press(edit state, keys).lines()[19].contains(expected)
+}
+
+test "the status line fits at its longest" {
+  sites = glacier.Instrument.all.map(instrument => Site { instrument, spot: Spot { x: 0, y: 0 } })
+  ice = sheet(spot => Drift { east: i32(40 * (spot.x - 21).sign()), south: 0 })
+  var state = on(Glacier { ..ice, sites, snow_depth: grid.grid_of(_ => 20) })
+  fall = "kkkkkkkkl"
+  status = "Stakes 30  Rope frayed  Bivouac packed  Hut 115"
+  expect press(edit state, "{fall}kkkkkkkhhhhhhhh").lines()[19]
+    == "{status} min, leave by 10:14  W! R! S! C!"
+  expect press(edit state, "wa").lines()[19] == "{status}+ min, no way proven  W! R! S! C!"
 }
 
 // The screen at the end of the time-lapse that these keys lead to.
