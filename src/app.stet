@@ -2,7 +2,7 @@
 import ./chart
 import ./game { Event, Game, Refusal }
 import ./glacier { Glacier }
-import ./grid { Direction, Grid, grid_of }
+import ./grid { Direction, Grid, Spot, grid_of }
 import ./journal
 import ./notebook { Strain }
 import ./stakes { Row }
@@ -12,6 +12,7 @@ pub type Mode =
   | reading_guide
   | playing
   | aiming(Row)
+  | planning(cursor: Spot)
   | watching(timelapse.Hour)
   | confirming_sleep
   | confirming_quit
@@ -52,7 +53,20 @@ fn App.aim(edit self, row: Row) {
   @message = journal.of_square(@season, row.middle, shading) else journal.aiming_advice(@season)
 }
 
-pub fn App.stop_aiming(edit self) {
+pub fn App.start_planning(edit self) { @mode = :planning(@season.hut()) }
+
+pub fn App.move_cursor(edit self, cursor: Spot, direction: Direction) {
+  if cursor.next(direction) is some(spot) { @mode = :planning(spot) }
+}
+
+// Goes through the instruments and then the hut. From any other square, it starts at the first.
+pub fn App.cycle_cursor(edit self, cursor: Spot) {
+  stops = @season.sites().map(site => site.spot) + [@season.hut()]
+  next = if stops.find(cursor) is some(at) { (at + 1) % stops.size } else { 0 }
+  @mode = :planning(stops[next])
+}
+
+pub fn App.back_to_map(edit self) {
   @mode = :playing
   @message = journal.of_place(@season)
 }

@@ -4,8 +4,9 @@ import ./crevasses
 import ./day { Time }
 import ./game { Game }
 import ./glacier { Glacier, Instrument }
-import ./grid { Axis, Grid, Spot }
+import ./grid { Axis, Direction, Grid, Spot }
 import ./notebook { Strain }
+import ./routes { Footing, Step }
 import ./snow { Snow }
 import ./stakes { Row }
 
@@ -69,6 +70,52 @@ pub fn draw_aim(edit frame: Frame, season: Game, strains: Grid<Strain?>, row: Ro
 
     put(edit frame, spot, run)
   }
+}
+
+// The map with a route over it. The cursor leaves room for the last step's mark.
+pub fn draw_route(
+  edit frame: Frame,
+  season: Game,
+  strains: Grid<Strain?>,
+  route: [Step],
+  cursor: Spot,
+) {
+  draw(edit frame, season, strains)
+  for step in route {
+    put(edit frame, step.onto, step_tile(step.direction, step.footing))
+  }
+
+  mark = if route.last() is some(step) {
+    step_mark(step.footing)
+  } else if cursor == season.position {
+    '@'
+  } else {
+    ']'
+  }
+
+  put(edit frame, cursor, tile("[{mark}", white, deep_blue))
+}
+
+fn step_tile(direction: Direction, footing: Footing) -> Run {
+  text = "{arrow(direction)}{step_mark(footing)}"
+  match footing {
+    :proven => tile(text, white, :numbered(29))
+    :calm => tile(text, ink, :numbered(220))
+    :lapsed => tile(text, white, stake_red)
+  }
+}
+
+table arrow(direction: Direction) -> Char {
+  :north => '↑'
+  :south => '↓'
+  :west  => '←'
+  :east  => '→'
+}
+
+table step_mark(footing: Footing) -> Char {
+  :proven => '='
+  :calm   => '.'
+  :lapsed => '×'
 }
 
 // The landscape alone.
@@ -175,6 +222,10 @@ pub fn legend() -> List<Run> {
     (tile("× ", ink, snow_white), "lapsed"),
     (bridge(Snow { depth: 55, is_bridge: true }, day.dawn), "bridge"),
   ])
+}
+
+pub fn route_legend() -> List<Run> {
+  explained(Footing.all.map(footing => (step_tile(:east, footing), "{footing.name} step")))
 }
 
 fn explained(samples: [(Run, Text)]) -> List<Run> {

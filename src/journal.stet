@@ -3,6 +3,7 @@ import ./day { Time, clock }
 import ./game { Ending, Event, Game, Refusal }
 import ./grid { Axis, Spot }
 import ./notebook { Strain }
+import ./routes { Step }
 import ./snow { Snow }
 
 pub const arrival =
@@ -57,6 +58,31 @@ table bearing(run: Axis) -> Str {
 
 fn distance(millimeters: Int, forward: Str, backward: Str) -> Text {
   "{millimeters.abs() / 10}.{millimeters.abs() % 10} cm {if millimeters < 0 { backward } else { forward }}"
+}
+
+// What the planner says of the route to its cursor, and of a footprint there.
+pub fn of_plan(season: Game, cursor: Spot, route: List<Step>?) -> Text {
+  summary = of_route(season, cursor, route)
+  weakest = season.footprint(cursor) else return summary
+  hours = if weakest.fails_from() is some(limit) { "until {clock(limit)} each" } else { "all" }
+  "{summary} This footprint is proven {hours} day."
+}
+
+fn of_route(season: Game, goal: Spot, route: List<Step>?) -> Text {
+  place = place_name(season, goal)
+  steps = route else return "There's no route to {place}."
+  if steps.is_empty() { return "The cursor is on you. Move it to plan a route." }
+
+  calm = steps.count(step => step.footing is :calm)
+  lapsed = steps.count(step => step.footing is :lapsed)
+  risks = if calm + lapsed == 0 { "all proven" } else { "{calm} calm and {lapsed} lapsed" }
+  finish = clock(season.time + steps.size * day.step_time)
+  "To {place}: {steps.size.with_noun("step", "steps")}, {risks}, arriving at {finish}."
+}
+
+fn place_name(season: Game, spot: Spot) -> Text {
+  if spot == season.hut() { return "the hut" }
+  if season.site_at(spot) is some(site) { "the {site.instrument.title}" } else { "this square" }
 }
 
 pub fn of_event(season: Game, event: Event) -> Text {

@@ -5,7 +5,7 @@ import ./app { App }
 import ./chart
 import ./day
 import ./game { Game }
-import ./grid { Direction }
+import ./grid { Direction, Spot }
 import ./guide
 import ./journal
 import ./routes
@@ -49,6 +49,7 @@ fn screen(edit state: App) {
     :playing if state.season.ending is some(ending) => season_over(edit state, ending)
     :playing => playing(edit state)
     :aiming(row) => aiming(edit state, row)
+    :planning(cursor) => planning(edit state, cursor)
     :watching(hour) => watching(edit state, hour)
     :confirming_sleep => if confirms(edit state, sleep_question(state.season)) { state.sleep() }
     :confirming_quit => if confirms(edit state, "Quit? The season isn't saved.") { ui.quit() }
@@ -74,6 +75,7 @@ fn playing(edit state: App) {
     ("g", "gather stakes"),
   ])
   key_hints([
+    ("p", "plan a route"),
     ("e", "service"),
     ("z", "sleep"),
     ("v", "view the drift"),
@@ -90,6 +92,7 @@ fn playing(edit state: App) {
   }
 
   if ui.is_pressed(:char('r')) { state.start_aiming() }
+  if ui.is_pressed(:char('p')) { state.start_planning() }
   if ui.is_pressed(:char('g')) { state.act((edit season) => season.gather()) }
   if ui.is_pressed(:char('v')) { state.watch_stakes() }
   if ui.is_pressed(:char('e')) { state.act((edit season) => season.service()) }
@@ -126,13 +129,32 @@ fn aiming(edit state: App, row: Row) {
   }
 
   if ui.is_pressed(:char('r')) or ui.is_pressed(:escape) or ui.is_pressed(:char('q')) {
-    state.stop_aiming()
+    state.back_to_map()
   }
 
   if ui.is_pressed(:char('z')) {
-    state.stop_aiming()
+    state.back_to_map()
     state.turn_in()
   }
+}
+
+fn planning(edit state: App, cursor: Spot) {
+  route = routes.best(state.season, state.strains, cursor)
+  picture(state.season, (edit frame) => {
+    chart.draw_route(edit frame, state.season, state.strains, route else [], cursor)
+  })
+
+  ui.styled_text(chart.legend(), wraps: false)
+  footer(state.season, journal.of_plan(state.season, cursor, route))
+  ui.styled_text(chart.route_legend(), wraps: false)
+  key_hints([("arrows", "move the cursor"), ("Tab", "next place"), ("p", "close")])
+
+  for heading in Heading.all {
+    if heading.is_pressed() { state.move_cursor(cursor, heading.direction) }
+  }
+
+  if ui.is_pressed(:tab) { state.cycle_cursor(cursor) }
+  if ui.is_pressed(:char('p')) or ui.is_pressed(:escape) { state.back_to_map() }
 }
 
 fn watching(edit state: App, hour: timelapse.Hour) {
