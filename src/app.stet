@@ -5,6 +5,7 @@ import ./glacier { Glacier }
 import ./grid { Direction, Grid, Spot, grid_of }
 import ./journal
 import ./notebook { Strain }
+import ./routes
 import ./stakes { Row }
 import ./timelapse
 
@@ -64,6 +65,17 @@ pub fn App.cycle_cursor(edit self, cursor: Spot) {
   stops = @season.sites().map(site => site.spot) + [@season.hut()]
   next = if stops.find(cursor) is some(at) { (at + 1) % stops.size } else { 0 }
   @mode = :planning(stops[next])
+}
+
+// The planner stays open if there's nothing to follow.
+pub fn App.follow_route(edit self, cursor: Spot, takes_calm: Bool) {
+  route = routes.best(@season, @strains, cursor) else return
+  if route.is_empty() { return }
+  @mode = :playing
+  @message = match routes.follow(edit @season, route, takes_calm) {
+    :stopped_before(step) => journal.of_stop(step)
+    :ended_with(event) => journal.of_event(@season, event)
+  }
 }
 
 pub fn App.back_to_map(edit self) {

@@ -85,6 +85,10 @@ fn place_name(season: Game, spot: Spot) -> Text {
   if season.site_at(spot) is some(site) { "the {site.instrument.title}" } else { "this square" }
 }
 
+pub fn of_stop(next: Step) -> Text {
+  "You stop. The next step, {next.direction.name}, is {next.footing.name}. Probe it, or chance it."
+}
+
 pub fn of_event(season: Game, event: Event) -> Text {
   match event {
     :walked => of_place(season)

@@ -1,6 +1,9 @@
 // Plans and follows routes by the keys, mostly on glacier 3.
 import extra/term_ui as ui
 import ./app { App }
+import ./game { Game }
+import ./glacier { Glacier }
+import ./samples { channel, column }
 import ./view
 
 // Five steps out, at 06:25.
@@ -127,4 +130,81 @@ test "a route may cross calm ice, but no other that's untrodden" {
   play.press("\t")
   expect play.message() == "To the seismometer: 10 steps, 9 calm and 0 lapsed, arriving at 07:15."
   expect play.count("↑.") + play.count("→.") == 9
+}
+
+// The season and the whole screen are the same as these keys would have left them.
+fn Play.is_as_after(self, keys: Str) -> Bool {
+  by_hand = after(keys)
+  @state.season == by_hand.state.season and @screen == by_hand.screen
+}
+
+test "Space or c walks a proven route to its end" {
+  key = each(" ", "c")
+  home = after("{morning}p{key}")
+  expect home.clock() == "06:50" and home.message().starts_with("You're at the hut")
+  expect home.is_as_after("{morning}hhjjj")
+
+  around = after("{thaw}hjplllkkkkk{key}")
+  expect around.clock() == "13:10" and around.is_as_after("{thaw}hjkllj")
+}
+
+test "neither Space nor c takes a lapsed step" {
+  var play = after("{thaw}p")
+  for keys in [" ", "pc"] {
+    play.press(keys)
+    expect play.state.mode is :playing and play.state.season == after(thaw).state.season
+    expect play.message() == "You stop. The next step, south, is lapsed. Probe it, or chance it."
+  }
+}
+
+test "a walk stops where a footprint has lapsed on the way" {
+  // It's 11:50, so there's time for two of the three footprints.
+  waited = "{"kj".repeat(31)}kkklhlhl"
+  play = after("{waited}p ")
+  expect play.clock() == "12:00" and play.state.season == after("{waited}hj").state.season
+  expect play.message().contains("The next step, south, is lapsed.")
+}
+
+test "Space takes no calm step, and c does" {
+  var play = after("{surveyed}p\t\t\t ")
+  expect play.state.mode is :playing and play.state.season == after(surveyed).state.season
+  expect play.message() == "You stop. The next step, north, is calm. Probe it, or chance it."
+  play.press("pkkkkkkklc")
+  expect play.clock() == "06:40" and play.is_as_after("{surveyed}kkk")
+}
+
+test "a calm step can end in a fall" {
+  start = "{surveyed}kkkkkwsdlwsd"
+  var play = after("{start}pkkkkkkkkk")
+  expect play.clock() == "12:55" and play.message().contains("2 steps, 2 calm and 0 lapsed")
+  expect play.square(1, 9) == "←." and play.square(0, 9) == "[."
+  play.press("c")
+  expect play.clock() == "15:00" and play.message().contains("It was a bridge, 45 cm thick")
+  expect play.square(1, 9) == "@ " and play.screen[19].contains("Rope frayed")
+  expect play.is_as_after("{start}hh")
+
+  // The hole is no longer calm ice.
+  play.press("pkkkkkkkkk")
+  expect play.message() == "There's no route to this square."
+}
+
+test "with no route, or the cursor on the surveyor, Space and c do nothing" {
+  keys = each("p", "p\t", "{morning}pkkkll", "kkkllwkkwadkwadkwjkp")
+  play = after("{keys}{each(" ", "c")}")
+  expect play.state.mode is :planning(_) and play.is_as_after(keys)
+}
+
+test "arriving at an instrument says so" {
+  var play = Play { state: App { ..App.new(3), season: Game.new(channel(90)) } }
+  play.press("lllllhhhhhp\t ")
+  expect play.clock() == "07:20" and play.message().starts_with("You've reached the radar")
+}
+
+test "a route that passes through the hut ends there once the work is done" {
+  // The hut is moved onto the ice, with footprints on both sides of it.
+  truth = Glacier { ..channel(90), hut: column(2) }
+  var play = Play { state: App { ..App.new(3), season: Game.new(truth) } }
+  play.press("hlllllep")
+  play.press("h ")
+  expect play.state.season.is_at_hut() and play.message().starts_with("Home safe on day 1")
 }

@@ -1,6 +1,6 @@
 // Routes over the glacier, worked out from just what the surveyor has found out.
 import ./day { Time }
-import ./game { Game }
+import ./game { Event, Game }
 import ./grid { Direction, Grid, Spot }
 import ./notebook { Strain }
 
@@ -26,6 +26,23 @@ pub fn best(season: Game, strains: Grid<Strain?>, goal: Spot) -> List<Step>? {
     season.time,
     (spot, time) => footing_at(season, strains, spot, time),
   )
+}
+
+// Following a route ends before a step that's left to the surveyor, or with what the last step
+// gave.
+pub type Outcome = stopped_before(Step) | ended_with(Event)
+
+// Walks the route's proven steps, and its calm ones if asked to, as far as the first of another
+// kind.
+pub fn follow(edit season: Game, route: [Step], takes_calm: Bool) -> Outcome {
+  for step in route {
+    is_taken = step.footing is :proven or (step.footing is :calm and takes_calm)
+    if not is_taken { return :stopped_before(step) }
+    event = season.walk(step.direction) catch _ { panic("a planned step was refused") }
+    if event is not :walked or season.ending is not none { return :ended_with(event) }
+  }
+
+  :ended_with(:walked)
 }
 
 // The quickest way home that's wholly proven, and the last minute at which any such way could

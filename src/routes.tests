@@ -105,7 +105,7 @@ fn Diary.wander(edit self, truth: Glacier, edit rng: Rng) {
 }
 
 // Looks at a season now and then, over two days on a real glacier with a patchwork of shading.
-fn at_many_times(seed: u32, look: fn(Diary)) {
+fn at_many_times(seed: u32, look: fn(Diary) fails game.Refusal) {
   var rng = random.new(seed)
   truth = Glacier.new(seed)
   calm_share = rng.float()
@@ -131,6 +131,32 @@ test "the route to any square is as good as the best of all walks" {
       if not diary.season.tracks.has(goal) and (goal.x + 3 * goal.y) % 11 != 0 { continue }
       route = best(diary.season, diary.strains, goal)
       expect route.map(steps => diary.score_of(steps, goal)) == scores.get(goal)
+    }
+  })
+}
+
+test "following a route is walking it by hand, as far as a step that isn't to be taken" {
+  set_time_limit(120s)
+  takes_calm = each(false, true)
+  at_many_times(u32(each(0..12)), diary => {
+    for goal in grid.spots.filter(spot => (spot.x + 3 * spot.y) % 7 == 0) {
+      route = best(diary.season, diary.strains, goal) else continue
+      var by_hand = copy diary.season, expected = Outcome.ended_with(:walked)
+      for step in route {
+        footing = diary.footing(step.onto, by_hand.time)
+        if footing != :proven and not (takes_calm and footing == :calm) {
+          expected = :stopped_before(step)
+          break
+        }
+
+        event = by_hand.walk(step.direction)
+        expected = :ended_with(event)
+        if footing == :proven { expect event is :walked }
+        if event is not :walked { break }
+      }
+
+      var season = copy diary.season
+      expect follow(edit season, route, takes_calm) == expected and season == by_hand
     }
   })
 }
@@ -205,4 +231,11 @@ test "a calm shortcut is taken only when the proven way around would miss the br
   }
 
   expect season.is_at_hut() and directions(best(season, all_calm, column(4))) == expected
+}
+
+test "a fall stops the walk, however much of the route is left" {
+  var season = Game.new(channel(20))
+  route = best(season, all_calm, column(6)) else panic("all of it is calm")
+  expect follow(edit season, route, takes_calm: true) is :ended_with(:fell(_, _))
+  expect season.position == column(3) and day.clock(season.time) == "08:15"
 }

@@ -147,13 +147,21 @@ fn planning(edit state: App, cursor: Spot) {
   ui.styled_text(chart.legend(), wraps: false)
   footer(state.season, journal.of_plan(state.season, cursor, route))
   ui.styled_text(chart.route_legend(), wraps: false)
-  key_hints([("arrows", "move the cursor"), ("Tab", "next place"), ("p", "close")])
+  key_hints([
+    ("arrows", "cursor"),
+    ("Tab", "next place"),
+    ("Space", "walk proven steps"),
+    ("c", "calm ones too"),
+    ("p", "close"),
+  ])
 
   for heading in Heading.all {
     if heading.is_pressed() { state.move_cursor(cursor, heading.direction) }
   }
 
   if ui.is_pressed(:tab) { state.cycle_cursor(cursor) }
+  if ui.is_pressed(:char(' ')) { state.follow_route(cursor, takes_calm: false) }
+  if ui.is_pressed(:char('c')) { state.follow_route(cursor, takes_calm: true) }
   if ui.is_pressed(:char('p')) or ui.is_pressed(:escape) { state.back_to_map() }
 }
 
