@@ -3,6 +3,7 @@ import ./chart
 import ./game { Event, Game, Refusal }
 import ./glacier { Glacier }
 import ./grid { Direction, Grid, Spot, grid_of }
+import ./guide
 import ./journal
 import ./notebook { Strain }
 import ./routes
@@ -10,7 +11,7 @@ import ./stakes { Row }
 import ./timelapse
 
 pub type Mode =
-  | reading_guide
+  | reading_guide(guide.Page)
   | playing
   | aiming(Row)
   | planning(cursor: Spot)

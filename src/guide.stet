@@ -6,6 +6,16 @@ import ./day
 import ./game
 import ./snow { Snow }
 
+pub table Page | topic: Str {
+  basics       | "the basics"
+  routes       | "routes and the way home"
+}
+
+pub table other(page: Page) -> Page {
+  :basics => :routes
+  :routes => :basics
+}
+
 const heading = Style { color: :cyan, bold: true }
 
 fn paragraph(title: Str, body: Str) {
@@ -16,7 +26,14 @@ fn bridge_sample(depth: snow.Depth, meaning: Str) -> List<Run> {
   [chart.bridge(Snow { depth, is_bridge: true }, day.dawn), Run { text: " {meaning}   " }]
 }
 
-pub fn show() {
+pub fn show(page: Page) {
+  match page {
+    :basics => basics()
+    :routes => routes()
+  }
+}
+
+fn basics() {
   ui.column(gap: 1, () => {
     ui.label(
       "W H E R E   T H E   I C E   S  T  R  E  T   C   H    E     S",
@@ -55,5 +72,40 @@ pub fn show() {
           + bridge_sample(25, "won't hold now")
       )
     })
+  })
+}
+
+fn routes() {
+  ui.column(gap: 1, () => {
+    paragraph(
+      "A proven step",
+      "never ends in a fall. It's onto the hut, an instrument, a probed square that will hold, or "
+        + "a footprint (•) while a bridge needs no more snow than when you stepped there, on any "
+        + "day. So a morning footprint is proven every morning, and one from 15:00 or later always. "
+        + "At other hours it has lapsed (×).",
+    )
+    paragraph(
+      "The way home.",
+      "The line under the map gives the minutes of the quickest proven way to the hut, and the "
+        + "last minute today at which any proven way could start from where you are.",
+    )
+    ui.column(() => {
+      paragraph(
+        "Planning",
+        "takes no time. Press p, and move the cursor with the arrows, or with Tab to each "
+          + "instrument and the hut. The route has the fewest lapsed steps, then the fewest calm "
+          + "ones, then the fewest steps, each judged for when it would begin. A step that isn't "
+          + "proven is calm if the ice is shaded calm, or else lapsed if it's onto a footprint. Other "
+          + "ice is yours to judge. Close the planner with p or Escape.",
+      )
+      ui.styled_text(chart.route_legend())
+    })
+
+    paragraph(
+      "Following a route.",
+      "In the planner, Space walks it, and stops before the first step that isn't proven. With c "
+        + "you take the calm steps too, at your own risk, and stop before the first lapsed one. "
+        + "Then you can probe that square, or chance it.",
+    )
   })
 }

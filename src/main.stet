@@ -39,7 +39,7 @@ fn run_on_screen(edit app: App) -> ui.Ending {
 fn main() -> u8 {
   options = cli.read<Options>("ice") catch e { return cli.report(e) }
   var app = App.new(options.seed else u32(Random.below(1_000_000)))
-  app.mode = :reading_guide
+  app.mode = :reading_guide(:basics)
   ending = run_on_screen(edit app) catch e {
     return io.report(1, "ice: can't use the terminal: {e}")
   }

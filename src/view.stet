@@ -45,7 +45,7 @@ pub fn show(edit state: App) {
 
 fn screen(edit state: App) {
   match state.mode {
-    :reading_guide => reading_guide(edit state)
+    :reading_guide(page) => reading_guide(edit state, page)
     :playing if state.season.ending is some(ending) => season_over(edit state, ending)
     :playing => playing(edit state)
     :aiming(row) => aiming(edit state, row)
@@ -56,12 +56,13 @@ fn screen(edit state: App) {
   }
 }
 
-fn reading_guide(edit state: App) {
+fn reading_guide(edit state: App, page: guide.Page) {
   ui.column(gap: 1, () => {
-    guide.show()
-    key_hints([("Space", "go to the glacier")])
+    guide.show(page)
+    key_hints([("Space", "go to the glacier"), ("Tab", "{guide.other(page).topic}")])
   })
 
+  if ui.is_pressed(:tab) { state.mode = :reading_guide(guide.other(page)) }
   if is_dismissed() or ui.is_pressed(:char('?')) { state.mode = :playing }
 }
 
@@ -96,7 +97,7 @@ fn playing(edit state: App) {
   if ui.is_pressed(:char('g')) { state.act((edit season) => season.gather()) }
   if ui.is_pressed(:char('v')) { state.watch_stakes() }
   if ui.is_pressed(:char('e')) { state.act((edit season) => season.service()) }
-  if ui.is_pressed(:char('?')) { state.mode = :reading_guide }
+  if ui.is_pressed(:char('?')) { state.mode = :reading_guide(:basics) }
   if ui.is_pressed(:char('z')) { state.turn_in() }
   if ui.is_pressed(:char('q')) { state.mode = :confirming_quit }
 }

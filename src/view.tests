@@ -129,9 +129,22 @@ test "at dawn the stakes are seen to drift, and those astride the crevasse draw 
   expect screen_after("v").contains("No stake has stood")
 }
 
-test "the guide fits the screen, and costs no time" {
-  expect screen_after("?").contains("go to the glacier") and not screen_after("?").contains("…")
-  expect screen_after("? ") == screen_after("")
+test "each page of the guide fits the screen, costs no time and is closed by one Space" {
+  page = each("?", "?\t")
+  expect screen_after(page).contains("go to the glacier") and not screen_after(page).contains("…")
+  expect screen_after("{page} ") == screen_after("")
+}
+
+test "the guide's second page and the key hints explain routes" {
+  expect screen_after("?").contains("Tab routes") and screen_after("?\t\t") == screen_after("?")
+  for topic in [
+    "A proven step", "lapsed (×)", "The way home.", "Press p", "Space walks", "With c",
+  ] {
+    expect screen_after("?\t").lines().join(" ").contains(topic)
+  }
+
+  expect screen_after("").contains("p plan a route")
+  expect screen_after("p").contains("Space walk proven steps  c calm ones too  p close")
 }
 
 test "the guide says that calm ice can still hide a crevasse" {
