@@ -70,7 +70,9 @@ test "the hatching can be seen on a terminal with 16 colors" {
 test "on any terminal, nothing on any screen is drawn in its background's color" {
   term = each("xterm", "linux", "screen", "vt100", "xterm-256color")
   survey = " rkk kkk rz"
-  guide_to_ending = each("", survey, "{survey} ", "{survey} kkkahrkkkkkk kk", "{survey} kkkhhhzyzy")
+  planning = " rkk kkk kkk rz kkklkkkkkkwsdlwsdp"
+  guide_to_ending =
+    each("", "\t", planning, survey, "{survey} ", "{survey} kkkahrkkkkkk kk", "{survey} kkkhhhzyzy")
 
   runs = shown_on(term, guide_to_ending)
   expect runs.any(run => not run.text.is_blank())

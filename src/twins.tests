@@ -9,6 +9,7 @@ import ./flow { Drift, Flow }
 import ./game { Game }
 import ./glacier { Glacier, Site }
 import ./grid { Direction, Spot, grid_of }
+import ./routes { Footing }
 import ./snow { Depth }
 import ./view
 
@@ -60,7 +61,13 @@ fn disguised(truth: Glacier, edit rng: Rng) -> Glacier {
 }
 
 // What the play has come across, to show that the test gets as far as it should.
-type Seen { hidden_bridges: Set<Direction> = Set(), probed_bridges: Int = 0, falls: Int = 0 }
+type Seen {
+  hidden_bridges: Set<Direction> = Set(),
+  probed_bridges: Int = 0,
+  falls: Int = 0,
+  // The kinds of step that were planned onto a square that's a bridge on just one of the glaciers.
+  planned: Set<Footing> = Set(),
+}
 
 type Twins { one: World, other: World }
 
@@ -86,10 +93,26 @@ fn Twins.explore(edit self, direction: Direction, is_probe: Bool, edit seen: See
   }
 }
 
+// Looks at the routes to each instrument, to the hut and to the ice north of it.
+fn Twins.plan(edit self, edit seen: Seen) {
+  for key in "p\t\t\t\t\tkkkhhkkllllkk".chars {
+    @press("{key}")
+    :planning(cursor) = @one.state.mode else panic("the planner isn't open")
+    for step in routes.best(@one.state.season, @one.state.strains, cursor) else [] {
+      if @one.truth.snow(step.onto).is_bridge != @other.truth.snow(step.onto).is_bridge {
+        seen.planned.add(step.footing)
+      }
+    }
+  }
+
+  @press("p")
+}
+
 fn Twins.wander(edit self, edit rng: Rng, edit seen: Seen) {
-  for _ in 0..60 {
+  for turn in 1..=60 {
     // North comes up twice as often, to get away from the valley's wall.
     @explore(Direction.all[rng.below(5) % 4], rng.chance(0.2), edit seen)
+    if turn % 20 == 0 { @plan(edit seen) }
   }
 }
 
@@ -105,7 +128,7 @@ fn play_both(seed: u32, edit seen: Seen) {
   var rng = random.new(seed)
   truth = original(seed)
   var twins = Twins { one: World.new(truth), other: World.new(disguised(truth, edit rng)) }
-  twins.press("? v{first_rows}gz")
+  twins.press("?\t v{first_rows}gz")
   twins.watch()
   twins.press("{second_rows}ke")
   twins.wander(edit rng, edit seen)
@@ -115,6 +138,7 @@ fn play_both(seed: u32, edit seen: Seen) {
   // These rows are never read, and the aim passes over tracks, stakes and untouched snow.
   twins.press("grk kl thhjj jjlr")
   twins.wander(edit rng, edit seen)
+  twins.press("p ")
 
   season = twins.one.state.season
   expect season.today == 3 and season.ending is none and season.serviced.size == 1
@@ -127,6 +151,7 @@ test "no screen gives away what the surveyor hasn't found out" {
   var seen = Seen {}
   for seed in 0..12 { play_both(u32(seed), edit seen) }
   expect seen.hidden_bridges.size == 4 and seen.probed_bridges > 0 and seen.falls > 0
+  expect seen.planned.size == 3
 }
 
 test "the twins can be told apart once the season is over" {
