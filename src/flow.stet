@@ -46,6 +46,10 @@ const millimeters_per_unit = 440.0
 type Velocity { east: F64 = 0.0, south: F64 = 0.0 }
 
 pub fn Flow.new(valley: Valley) -> Flow {
+  claim every spot: Spot {
+    if valley.terrain.at(spot) is not :ice { result.drift.at(spot) is none }
+  }
+
   var field = grid_of(_ => Velocity {})
   for _ in 0..sweeps {
     for spot in grid.spots {

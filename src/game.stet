@@ -60,6 +60,12 @@ pub type Game {
 }
   // Every probe reading on the map is still true.
   claim every spot, reading in @probed { is_true_snow(@glacier, spot, reading) }
+  // A bridge under a footprint has at least the snow that it needed then.
+  claim every spot, needed in @tracks {
+    not @glacier.ice.crevasses.has(spot) or @glacier.snow_depth.at(spot) >= needed
+  }
+  // The hut and the instruments need no probing.
+  claim @glacier.has_solid_landmarks()
   // No reading is of a bridge that has gone, so snow that's said to hold is there to be crossed.
   claim every spot in @holes { not @probed.has(spot) }
   // No stake stands in a hole, where the map couldn't show it.
@@ -81,6 +87,8 @@ pub type Game {
   claim every method except [walk, fall_into] {
     @position == old @position and identical(@holes, old @holes)
   }
+  // Only a step leaves a footprint, and nothing wipes one out.
+  claim every method except [walk] { identical(@tracks, old @tracks) }
   // Only a step or a night can end the season, and so reveal the glacier.
   claim every method except [walk, fall_into, sleep] { @ending == old @ending }
   // An instrument counts only if the surveyor went there and serviced it.
@@ -109,7 +117,11 @@ spec fn is_within_rope(sledge: Spot, spot: Spot) -> Bool {
   (spot.x - sledge.x).power(2) + (spot.y - sledge.y).power(2) <= 144
 }
 
-pub fn Game.new(take truth: Glacier) -> Game { Game { position: truth.hut, glacier: truth } }
+pub fn Game.new(take truth: Glacier) -> Game {
+  proved require truth.has_solid_landmarks()
+
+  Game { position: truth.hut, glacier: truth }
+}
 
 pub fn Game.terrain(self, spot: Spot) -> Terrain { @glacier.terrain.at(spot) }
 
@@ -152,6 +164,10 @@ pub fn Game.is_barred(self, spot: Spot, time: Time) -> Bool {
 
 // Whether the surveyor knows that this square will hold a step that begins at this time.
 pub fn Game.is_proven(self, spot: Spot, time: Time) -> Bool {
+  claim if result {
+    not is_thin_bridge(@glacier, spot, time) and not @holes.has(spot)
+  }
+
   if @is_barred(spot, time) { return false }
   if @footprint(spot) is some(weakest) { return weakest.holds(time) }
   @is_landmark(spot) or @probed.has(spot)
@@ -203,6 +219,17 @@ pub fn Game.walk(edit self, direction: Direction) -> Event {
 
   // Nobody falls through a square that they took the time to probe.
   claim if succeeds and ahead is some(spot) and (old @probed).has(spot) { result is :walked }
+
+  // Nor does a proven step end in a fall, and walking on takes no proof away.
+  claim if succeeds and ahead is some(spot) and (old self).is_proven(spot, old @time) {
+    result is :walked
+  }
+
+  claim if succeeds and result is :walked {
+    every spot: Spot, time: Time {
+      if (old self).is_proven(spot, time) { @is_proven(spot, time) }
+    }
+  }
 
   // Nor is anyone turned back from the hut, or from ice that would bear them, while there's light.
   claim if ahead is some(spot)

@@ -41,6 +41,11 @@ spec fn Glacier.has_fair_sites(self) -> Bool {
   }
 }
 
+// No crevasse runs under the hut or an instrument.
+pub spec fn Glacier.has_solid_landmarks(self) -> Bool {
+  not @ice.crevasses.has(@hut) and every site in @sites { not @ice.crevasses.has(site.spot) }
+}
+
 // What a route depends on.
 spec data Ground { terrain: Grid<Terrain>, ice: CrackedIce, snow_depth: Grid<Depth>, hut: Spot }
 
@@ -99,7 +104,7 @@ proof fn route_fits_wider_limits(
 
 // The same seed always gives the same glacier.
 pub fn Glacier.new(seed: u32) -> Glacier {
-  claim result.has_fair_sites()
+  claim result.has_fair_sites() and result.has_solid_landmarks()
 
   var rng = random.new(seed)
   loop {
@@ -117,7 +122,7 @@ pub fn Glacier.is_walkable(self, spot: Spot) -> Bool { @terrain.at(spot) is :ice
 // Returns none if the crevasses leave no fair place for one of the instruments, or are so far out
 // of the way that the player could ignore them.
 fn try_glacier(edit rng: Rng) -> Glacier? {
-  claim if result is some(found) { found.has_fair_sites() }
+  claim if result is some(found) { found.has_fair_sites() and found.has_solid_landmarks() }
 
   land = Valley.new(edit rng)
   var glacier = Glacier {
@@ -169,9 +174,17 @@ fn snowfall(edit rng: Rng) -> Grid<Depth> {
 
 // A ledge on the south wall, about halfway down the valley.
 fn hut_spot(terrain: Grid<Terrain>, edit rng: Rng) -> Spot? {
+  claim if result is some(hut) { terrain.at(hut) is not :ice }
+
   x = rng.between(14, 22)
-  edge = try grid.spots.last_where(spot => spot.x == x and terrain.at(spot) is :ice)
-  edge.next(:south)
+  var ledge: Spot? = none
+  for y in reverse 0..grid.height {
+    spot = Spot { x, y }
+    if terrain.at(spot) is :ice { return ledge }
+    ledge = spot
+  }
+
+  none
 }
 
 fn Glacier.suits(self, instrument: Instrument, spot: Spot) -> Bool {
