@@ -17,9 +17,36 @@ pub fn footing_at(season: Game, strains: Grid<Strain?>, spot: Spot, time: Time) 
   if season.tracks.has(spot) { :lapsed } else { none }
 }
 
+spec fn end_of(start: Spot, steps: [Step]) -> Spot {
+  if steps.size == 0 { start } else { steps[steps.size - 1].onto }
+}
+
+// The steps join up and end by 20:00, and each is judged for the time at which it would begin.
+spec fn is_route(
+  start: Spot,
+  leaving: Time,
+  steps: [Step],
+  judge: fn(Spot, Time) -> Footing?,
+) -> Bool {
+  leaving + 5 * steps.size <= 20 * 60 and every at in 0..steps.size {
+    end_of(start, steps[..at]).next(steps[at].direction) == steps[at].onto
+      and judge(steps[at].onto, leaving + 5 * at) == steps[at].footing
+  }
+}
+
 // The route that leaves now and arrives by dusk with the fewest lapsed steps, then the fewest calm
 // ones, then the fewest steps.
 pub fn best(season: Game, strains: Grid<Strain?>, goal: Spot) -> List<Step>? {
+  claim if result is some(steps) {
+    end_of(season.position, steps) == goal
+      and is_route(
+        season.position,
+        season.time,
+        steps,
+        (spot, time) => footing_at(season, strains, spot, time),
+      )
+  }
+
   search(
     season.position,
     goal,
@@ -86,10 +113,22 @@ fn search(
   leaving: Time,
   judge: fn(Spot, Time) -> Footing?,
 ) -> List<Step>? {
+  claim if result is some(steps) {
+    end_of(start, steps) == goal and is_route(start, leaving, steps, judge)
+  }
+
   var least = Map<Spot, Risk>(), found: List<Step>? = none
   var frontier: List<Route> = [Route { end: start, risk: (0, 0), steps: [] }]
   least[start] = (0, 0)
   while not frontier.is_empty() {
+    invariant if found is some(steps) {
+      end_of(start, steps) == goal and is_route(start, leaving, steps, judge)
+    }
+
+    invariant every route in frontier {
+      end_of(start, route.steps) == route.end and is_route(start, leaving, route.steps, judge)
+    }
+
     for route in replace(edit frontier, []) {
       if route.end == goal { found = route.steps }
       time = leaving + route.steps.size * day.step_time
