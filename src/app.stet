@@ -70,6 +70,9 @@ pub fn App.cycle_cursor(edit self, cursor: Spot) {
 
 // The planner stays open if there's nothing to follow.
 pub fn App.follow_route(edit self, cursor: Spot, takes_calm: Bool) {
+  // Space never ends in a fall.
+  claim if not takes_calm { @season.holes == old @season.holes }
+
   route = routes.best(@season, @strains, cursor) else return
   if route.is_empty() { return }
   @mode = :playing

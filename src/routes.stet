@@ -59,10 +59,62 @@ pub fn best(season: Game, strains: Grid<Strain?>, goal: Spot) -> List<Step>? {
 // gave.
 pub type Outcome = stopped_before(Step) | ended_with(Event)
 
+// The season after these steps have been walked by hand.
+spec fn by_hand(season: Game, steps: [Step]) -> Game {
+  if steps.size == 0 { return season }
+  after_step(by_hand(season, steps[..steps.size - 1]), steps[steps.size - 1].direction)
+}
+
+// Only claims call this, since they can't call `walk` itself.
+fn after_step(take season: Game, direction: Direction) -> Game {
+  _ = season.walk(direction) catch _ {}
+  season
+}
+
+// The steps lead on from the surveyor, and each that's called proven is so when it would begin.
+spec fn is_sound(season: Game, steps: [Step]) -> Bool {
+  season.time + 5 * steps.size <= 20 * 60 and every at in 0..steps.size {
+    end_of(season.position, steps[..at]).next(steps[at].direction) == steps[at].onto
+      and (steps[at].footing is not :proven
+        or season.is_proven(steps[at].onto, season.time + 5 * at))
+  }
+}
+
+spec fn may_take(step: Step, takes_calm: Bool) -> Bool {
+  match step.footing {
+    :proven => true
+    :calm => takes_calm
+    :lapsed => false
+  }
+}
+
 // Walks the route's proven steps, and its calm ones if asked to, as far as the first of another
 // kind.
 pub fn follow(edit season: Game, route: [Step], takes_calm: Bool) -> Outcome {
-  for step in route {
+  // If the steps that are called proven are so, only a calm one can end in a fall.
+  claim if not takes_calm and is_sound(old season, route) {
+    season.holes == old season.holes and result is not :ended_with(:fell(_, _))
+  }
+
+  // It leaves the season as walking the route's first steps by hand would, and all of those were to
+  // be taken. It goes on to the end, a step that isn't, a fall or the end of the season.
+  claim any count in 0..=route.size {
+    identical(season, by_hand(old season, route[..count]))
+      and route[..count].all(step => may_take(step, takes_calm))
+      and match result {
+        :stopped_before(next) => route.get(count) == next and not may_take(next, takes_calm)
+        :ended_with(:walked) => count == route.size or season.ending is not none
+        :ended_with(event) => event is :fell(_, _)
+      }
+  }
+
+  for at, step in route {
+    invariant identical(season, by_hand(old season, route[..at]))
+    invariant route[..at].all(done => may_take(done, takes_calm))
+    invariant if not takes_calm and is_sound(old season, route) {
+      season.holes == old season.holes and is_sound(season, route[at..])
+    }
+
     is_taken = step.footing is :proven or (step.footing is :calm and takes_calm)
     if not is_taken { return :stopped_before(step) }
     event = season.walk(step.direction) catch _ { panic("a planned step was refused") }
