@@ -97,3 +97,11 @@ pub fn servicing_hides_all(edit one: Game, edit other: Game) -> ProofOnly<Bool> 
   second = outcome(() => other.service())
   proof_only(first == second and look_alike(one, other))
 }
+
+// Routes, times and marks are worked out from these answers and the season's public fields.
+pub proof fn judging_steps_hides_all(one: Game, other: Game, spot: Spot, time: Time) {
+  require look_alike(one, other)
+  claim one.footprint(spot) == other.footprint(spot)
+    and one.is_barred(spot, time) == other.is_barred(spot, time)
+    and one.is_proven(spot, time) == other.is_proven(spot, time)
+}
