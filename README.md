@@ -12,7 +12,10 @@ crevasses are:
 The figure between two stakes (`¶`) is how many centimeters their gap grew. Hatching shows which way
 crevasses should run, `.` is calm ice, and `?` is unsure. A stake, a footprint (`•`) or a probe's
 mark (`o`) shares its square with that shading. Where there's no room, aim at the square to be told it.
-Snow bridges soften from noon, so the way that you came may not take you home.
+Snow bridges soften from noon, so the way that you came may not take you home. A footprint is
+proven while a bridge needs no more snow than when you stepped there, on any day. At other hours it
+has lapsed (`×`). The status line gives the quickest proven way home, and the last minute at which any
+proven way could start.
 
 ## Playing
 
@@ -20,7 +23,7 @@ Snow bridges soften from noon, so the way that you came may not take you home.
     tmp/main             # a random glacier
     tmp/main --seed 3    # the same one each time
 
-It needs a terminal of at least 80 by 24, and opens with a one-page guide. With fewer than 256
+It needs a terminal of at least 80 by 24, and opens with a two-page guide. With fewer than 256
 colors, or with `NO_COLOR` set, it's drawn without any. The last map then shows the crevasses, but
 not which ice stretches.
 
@@ -30,12 +33,17 @@ not which ice stretches.
 | `w a s d` | probe the next square | 1 hour |
 | `r` | aim a row of stakes: arrows move it, `t` turns it, Space plants it, `r` ends | 2 min a stake |
 | `g` | gather the stakes in reach that have been read | 2 min a stake |
+| `p` | plan a route: arrows or Tab move the cursor, `p` or Escape closes it | |
+| Space, `c` | in the planner, walk the route's proven steps, or its calm ones too | 5 min a step |
 | `e` | service the instrument that you're at | 1 hour |
 | `z` | sleep, and read the stakes at dawn | |
 | `v` | watch the stakes drift again | |
 | `?`, `q` | the guide, and quit | |
 
 A good start is to plant rows three squares apart, between the hut and the instruments.
+
+The planner draws the route with the fewest lapsed steps (`→×`), then the fewest calm ones (`→.`), then
+the fewest steps. The rest are proven (`→=`). It crosses no other ice, which is yours to judge.
 
 ## What's proved
 These are about the rules and the hidden glacier. Nothing is proved about the keys or the screen.
@@ -57,6 +65,13 @@ These are about the rules and the hidden glacier. Nothing is proved about the ke
   square that you've probed. Nothing else does. A bridge needs 40 cm before noon, 50 from noon, and
   10 more each hour, up to 80. A step onto ice that would hold, and isn't a hole, is never refused
   while there's light.
+- A step that's called proven never ends in a fall. No crevasse lies under the hut or an instrument,
+  and a bridge under a footprint has at least the snow that it needed then.
+- A planned route joins up from you to the cursor, and arrives by 20:00. Each step is judged for the
+  time at which it would begin. That it's the best route, and is found if there is one, is only tested.
+- Following a route leaves the season exactly as walking its first steps by hand would. It takes
+  only proven steps, and calm ones if asked to, and stops only at another kind, a fall or the end of
+  the route or the season. Without the calm ones, it never ends in a fall.
 - Each job takes the time in the table above, and a refused one changes nothing. A second fall ends
   the season, and so does stepping into the hut with every instrument serviced, each at its own
   site. So do a second night away from the hut and the end of day 5, and nothing else does. No
@@ -66,18 +81,22 @@ These are about the rules and the hidden glacier. Nothing is proved about the ke
   of stretching ice.
 - What an action reports, and what the season records, depend on the hidden ice only through the
   square that you probe, the bridge that you fall through and the drift under your stakes at dawn.
-  That's proved for each of today's six actions, in src/secrecy.stet. The call that hands over the
+  That's proved for each of today's six actions, in src/secrecy.stet. Whether a step is proven or
+  barred, and how long a footprint lasts, don't depend on it at all. The call that hands over the
   whole glacier does so only once the season is over.
 
 ## What's checked as it runs
 These would be bugs, so each panics: a stake that's planted twice, or from an empty sledge, or found
-off the ice; a crack that leaves the stretched ice; and a flow that doesn't settle.
+off the ice; a crack that leaves the stretched ice; a flow that doesn't settle; and a planned step
+that's refused.
 
 ## What's only tested
 - The flow behaves like ice: it stretches above an icefall, and shears along the walls.
 - A seed gives a glacier at all, since unfair ones are thrown away until one is fair. It has
   crevasses, each at least two squares long, and no two share a side.
 - Walking an instrument's route, servicing it and coming back fits in a day, without a fall.
+- Each step is of the right kind, a route is the best that there is, and the way home has the right
+  minutes and last start. They're compared with a slow model, at many hours on real glaciers.
 - A row is five stakes, two squares apart.
 - The time-lapse never says that ice is calm, since it can't show a slight or sideways pull.
 - The shading is an estimate, and calm ice isn't safe ice. After one day's survey, with three or
@@ -88,12 +107,14 @@ off the ice; a crack that leaves the stretched ice; and a flow that doesn't sett
 - Stakes pay. A simple computer player wins about half of its seasons with them, and few by probing
   or luck alone. The test plays 20 glaciers.
 - The screen gives nothing else away. The same keys, on two glaciers that differ under the snow, give
-  the same characters and colors on the map, in the messages, while aiming and in the time-lapse.
+  the same characters and colors on the map, in the messages, on the status line, while aiming or
+  planning, and in the time-lapse.
 - The screen is faithful: the hatching runs the right way, the readings and the time-lapse have the
   right size and direction, no stake drifts off the screen, a probed bridge has the right
   thickness, color and outlook, and the last map shows the crevasses that you walked over.
 - Without colors, you can learn any shading that a player with colors can, except on the last map.
   A lone mark shows it, and aiming names it, along with the readings, at 80 by 24.
+- Lapsed footprints, and the three kinds of step, have characters of their own.
 - No mark is drawn in its background's color, whether the terminal has 16 colors or 256.
 - The keys, and the screen's advice on which to press, how far apart to plant and how far to trust
   calm ice.

@@ -33,7 +33,9 @@ fn main() {
   wait_for(terminal, edit screen, "Day 1")
   terminal.add("w".bytes)
   wait_for(terminal, edit screen, "cm of snow")
-  terminal.add("qy".bytes)
+  terminal.add("p\t".bytes)
+  wait_for(terminal, edit screen, "no route to the weather station")
+  terminal.add("pqy".bytes)
 
   // Read to the end, since it can't end while the terminal's buffer is full.
   while tasks.limit_waits(10s, () => terminal.next()) is not none {}
