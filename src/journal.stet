@@ -60,7 +60,8 @@ fn distance(millimeters: Int, forward: Str, backward: Str) -> Text {
   "{millimeters.abs() / 10}.{millimeters.abs() % 10} cm {if millimeters < 0 { backward } else { forward }}"
 }
 
-// What the planner says of the route to its cursor, and of a footprint there.
+// What the planner says of the route to its cursor, and of a footprint there. At its longest, it
+// just fills the message's two lines.
 pub fn of_plan(season: Game, cursor: Spot, route: List<Step>?) -> Text {
   summary = of_route(season, cursor, route)
   weakest = season.footprint(cursor) else return summary
@@ -77,7 +78,14 @@ fn of_route(season: Game, goal: Spot, route: List<Step>?) -> Text {
   lapsed = steps.count(step => step.footing is :lapsed)
   risks = if calm + lapsed == 0 { "all proven" } else { "{calm} calm and {lapsed} lapsed" }
   finish = clock(season.time + steps.size * day.step_time)
-  "To {place}: {steps.size.with_noun("step", "steps")}, {risks}, arriving at {finish}."
+  probing = if calm + lapsed == 0 { "" } else { ", {of_probing(season, steps)}" }
+  "To {place}: {steps.size.with_noun("step", "steps")}, {risks}, arriving at {finish}{probing}."
+}
+
+fn of_probing(season: Game, route: [Step]) -> Text {
+  finish = routes.arrival_with_probing(season.time, route)
+    else return "but there isn't the light to probe it all"
+  "or at {clock(finish)} with probing"
 }
 
 fn place_name(season: Game, spot: Spot) -> Text {

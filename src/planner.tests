@@ -3,6 +3,8 @@ import extra/term_ui as ui
 import ./app { App }
 import ./game { Game }
 import ./glacier { Glacier }
+import ./journal
+import ./routes { Footing, Step }
 import ./samples { channel, column }
 import ./view
 
@@ -14,6 +16,11 @@ const thaw = "kkkllkkwadkwad"
 
 // Three rows of stakes have been read, and it's 06:25 on day 2.
 const surveyed = "rkk kkk kkk rz kkklk"
+
+// The same eight steps, with the probes and some pacing taking until 12:20.
+const early_thaw = "kkkllkkwadkwahlhlhlhl"
+
+const no_light = "there isn't the light to probe it all"
 
 type Play { state: App, screen: List<Text> = [] }
 
@@ -88,7 +95,8 @@ test "the planner says when the cursor is on the surveyor" {
 test "a route over lapsed footprints counts them" {
   play = after("{thaw}p")
   expect play.clock() == "12:40" and play.count("↓×") + play.count("←×") == 7
-  expect play.message() == "To the hut: 8 steps, 0 calm and 7 lapsed, arriving at 13:20."
+  expect play.message()
+    == "To the hut: 8 steps, 0 calm and 7 lapsed, arriving at 13:20, but {no_light}."
 }
 
 test "a footprint that's stepped on again is proven for longer, and the planner says how long" {
@@ -119,7 +127,8 @@ test "a route goes around a lapsed footprint if it can" {
 
 test "a probed bridge is judged for the time at which the route would reach it" {
   var play = after("kkkllwkkwadkwadkwp")
-  expect play.clock() == "14:45" and play.message().ends_with("6 lapsed, arriving at 15:30.")
+  expect play.clock() == "14:45"
+    and play.message().ends_with("6 lapsed, arriving at 15:30, but {no_light}.")
   play.press("pjkp")
   expect play.clock() == "14:55" and play.message() == "There's no route to the hut."
 }
@@ -128,7 +137,8 @@ test "a route may cross calm ice, but no other that's untrodden" {
   var play = after("{surveyed}p\t\t")
   expect play.clock() == "06:25" and play.message() == "There's no route to the radar."
   play.press("\t")
-  expect play.message() == "To the seismometer: 10 steps, 9 calm and 0 lapsed, arriving at 07:15."
+  expect play.message()
+    == "To the seismometer: 10 steps, 9 calm and 0 lapsed, arriving at 07:15, or at 16:15 with probing."
   expect play.count("↑.") + play.count("→.") == 9
 }
 
@@ -207,4 +217,48 @@ test "a route that passes through the hut ends there once the work is done" {
   play.press("hlllllep")
   play.press("h ")
   expect play.state.season.is_at_hut() and play.message().starts_with("Home safe on day 1")
+}
+
+test "the arrival with probing is an hour later for each calm or lapsed step, up to 20:00" {
+  (keys, expected) = each(
+    ("{morning}p", "5 steps, all proven, arriving at 06:50."),
+    (
+      "{surveyed}jpkkkkkkkl",
+      "4 steps, 3 calm and 0 lapsed, arriving at 06:50, or at 09:50 with probing.",
+    ),
+    ("{early_thaw}p", "8 steps, 0 calm and 7 lapsed, arriving at 13:00, or at 20:00 with probing."),
+    // Planting one stake takes two minutes.
+    (
+      "{early_thaw}rjjjjjjjjjjt rp",
+      "8 steps, 0 calm and 7 lapsed, arriving at 13:02, but {no_light}.",
+    ),
+    (
+      "{thaw}pllkkkk",
+      "2 steps, 0 calm and 2 lapsed, arriving at 12:50, or at 14:50 with probing. "
+        + "This footprint is proven until 12:00 each day.",
+    ),
+  )
+
+  expect after(keys).message().cut_text(": ").1 == expected
+}
+
+test "the planner's message fits its two lines, however many steps there are of each kind" {
+  var play = after("kkj")
+  footprint = play.state.season.tracks.keys()[1]
+  goal = each(footprint, play.state.season.sites()[0].spot)
+  counts = each((10, 100, 10), (10, 10, 100), (140, 10, 10), (100, 1, 1), (30, 10, 0))
+  var route = List<Step>()
+  for (footing, count) in [
+    (Footing.calm, counts.1),
+    (Footing.lapsed, counts.2),
+    (Footing.proven, counts.0),
+  ] {
+    route.grow_by(count, Step { direction: :north, onto: footprint, footing })
+  }
+
+  // The map has the same two lines for its message.
+  play.state.message = journal.of_plan(play.state.season, goal, route)
+  play.press("")
+  expect play.message() == play.state.message
+  expect play.message().contains("This footprint") == (goal == footprint)
 }

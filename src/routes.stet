@@ -124,6 +124,13 @@ pub fn follow(edit season: Game, route: [Step], takes_calm: Bool) -> Outcome {
   :ended_with(:walked)
 }
 
+// When the route would end if each calm or lapsed step were probed first, or none if that's after
+// dusk.
+pub fn arrival_with_probing(leaving: Time, route: [Step]) -> Time? {
+  probes = route.count(step => step.footing is not :proven)
+  Time.of(leaving + route.size * day.step_time + probes * day.probe_time)
+}
+
 // The quickest way home that's wholly proven, and the last minute at which any such way could
 // start.
 pub data WayHome { minutes: Int, leave_by: Time }
