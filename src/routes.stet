@@ -131,6 +131,23 @@ pub fn arrival_with_probing(leaving: Time, route: [Step]) -> Time? {
   Time.of(leaving + route.size * day.step_time + probes * day.probe_time)
 }
 
+// Walks the route, and first probes each step that isn't called proven. There has to be the light
+// for that. Returns the step that it stopped before, if it did.
+pub fn probe_along(edit season: Game, route: [Step]) -> Step? {
+  for step in route {
+    if step.footing is not :proven {
+      _ = season.probe(step.direction) catch _ { panic("a planned probe was refused") }
+    }
+
+    // The route was judged without the hours of probing, so even a proven step may be so no longer.
+    if not season.is_proven(step.onto, season.time) { return step }
+    _ = season.walk(step.direction) catch _ { panic("a planned step was refused") }
+    if season.ending is not none { return none }
+  }
+
+  none
+}
+
 // The quickest way home that's wholly proven, and the last minute at which any such way could
 // start.
 pub data WayHome { minutes: Int, leave_by: Time }

@@ -161,6 +161,60 @@ test "following a route is walking it by hand, as far as a step that isn't to be
   })
 }
 
+// Why probing along a route ended.
+type Halt = arrived | thin_new_bridge | thin_known_bridge | lapsed_footprint
+
+// Makes a route's probes and steps by hand, and returns the step that it stopped before.
+fn Diary.probe_by_hand(edit self, route: [Step], edit halts: Set<Halt>) -> Step? {
+  for step in route {
+    if step.footing is :calm | :lapsed {
+      :probed(found) = @season.probe(step.direction) else panic("a probe gives a reading")
+      @probes[step.onto] = found
+    }
+
+    if @probes.has(step.onto) and @footing(step.onto, @season.time) is none {
+      expect @season.walk(step.direction) fails :too_thin(_)
+      halts.add(if step.footing is :proven { :thin_known_bridge } else { :thin_new_bridge })
+      return step
+    }
+
+    if @footing(step.onto, @season.time) != :proven {
+      halts.add(:lapsed_footprint)
+      return step
+    }
+
+    @walk(step.direction)
+  }
+
+  halts.add(:arrived)
+  none
+}
+
+test "probing along a route is making its probes and steps by hand, and never falls" {
+  set_time_limit(120s)
+  var halts = Set<Halt>()
+  for seed in 0..12 {
+    at_many_times(u32(seed), diary => {
+      for goal in grid.spots {
+        if not diary.season.tracks.has(goal) and (goal.x + 3 * goal.y) % 7 != 0 { continue }
+        route = best(diary.season, diary.strains, goal) else continue
+        (lapsed, calm, steps) = diary.score_of(route, goal)
+        arrival = diary.season.time + 5 * steps + 60 * (lapsed + calm)
+        expect arrival_with_probing(diary.season.time, route) == Time.of(arrival)
+        if arrival > 20 * 60 { continue }
+
+        var by_hand = copy diary, season = copy diary.season
+        stop = probe_along(edit season, route)
+        expect stop == by_hand.probe_by_hand(route, edit halts) and season == by_hand.season
+        expect season.holes == diary.season.holes
+        if stop is none { expect season.position == goal and season.time == arrival }
+      }
+    })
+  }
+
+  expect halts == Set.of(Halt.all)
+}
+
 // The minutes of the quickest wholly proven way home that starts at this time.
 fn Diary.minutes_home(self, leaving: Int) -> Int? {
   var reached = Set.of([@season.position])
@@ -238,4 +292,24 @@ test "a fall stops the walk, however much of the route is left" {
   route = best(season, all_calm, column(6)) else panic("all of it is calm")
   expect follow(edit season, route, takes_calm: true) is :ended_with(:fell(_, _))
   expect season.position == column(3) and day.clock(season.time) == "08:15"
+}
+
+test "probing stops before a footprint that has lapsed meanwhile, whatever is under it" {
+  // A bridge of 45 cm holds only in the morning, and one of 90 all day.
+  var season = Game.new(channel(each(45, 90)))
+  while season.time < 11 * 60 {
+    _ = season.walk(if season.is_at_hut() { :east } else { :west })
+  }
+
+  for _ in 0..4 { _ = season.walk(:east) }
+  for direction in [Direction.south, :east] { _ = season.walk(direction) }
+  route = [
+    Step { direction: :north, onto: column(5), footing: :calm },
+    Step { direction: :west, onto: column(4), footing: :proven },
+  ]
+
+  expect route.all(step => footing_at(season, all_calm, step.onto, season.time + 5) == step.footing)
+  expect probe_along(edit season, route) == route[1]
+  expect season.position == column(5) and day.clock(season.time) == "12:35"
+  expect season.holes.is_empty() and season.probed.keys() == [column(5)]
 }
