@@ -82,6 +82,17 @@ pub fn App.follow_route(edit self, cursor: Spot, takes_calm: Bool) {
   }
 }
 
+// The planner stays open if there's nothing to follow, or not the light to probe it all.
+pub fn App.probe_route(edit self, cursor: Spot) {
+  route = routes.best(@season, @strains, cursor) else return
+  if route.is_empty() or routes.arrival_with_probing(@season.time, route) is none { return }
+  @mode = :playing
+  @message = match routes.probe_along(edit @season, route) {
+    some(next) => journal.of_probing_stop(@season, next)
+    none => journal.of_place(@season)
+  }
+}
+
 pub fn App.back_to_map(edit self) {
   @mode = :playing
   @message = journal.of_place(@season)

@@ -97,6 +97,13 @@ pub fn of_stop(next: Step) -> Text {
   "You stop. The next step, {next.direction.name}, is {next.footing.name}. Probe it, or chance it."
 }
 
+// Probing along a route stops before a probed bridge that's too thin, or else a lapsed footprint.
+pub fn of_probing_stop(season: Game, next: Step) -> Text {
+  if season.probed.get(next.onto) is some(found) { return of_refusal(season, :too_thin(found)) }
+  "You stop. The next step, {next.direction.name}, has lapsed while you probed. "
+    + "Probe it, or chance it."
+}
+
 pub fn of_event(season: Game, event: Event) -> Text {
   match event {
     :walked => of_place(season)

@@ -198,9 +198,9 @@ test "a calm step can end in a fall" {
   expect play.message() == "There's no route to this square."
 }
 
-test "with no route, or the cursor on the surveyor, Space and c do nothing" {
-  keys = each("p", "p\t", "{morning}pkkkll", "kkkllwkkwadkwadkwjkp")
-  play = after("{keys}{each(" ", "c")}")
+test "with no route, or the cursor on the surveyor, Space, c and o do nothing" {
+  keys = each("p", "pk", "p\t", "{morning}pkkkll", "kkkllwkkwadkwadkwjkp")
+  play = after("{keys}{each(" ", "c", "o")}")
   expect play.state.mode is :planning(_) and play.is_as_after(keys)
 }
 
@@ -215,7 +215,7 @@ test "a route that passes through the hut ends there once the work is done" {
   truth = Glacier { ..channel(90), hut: column(2) }
   var play = Play { state: App { ..App.new(3), season: Game.new(truth) } }
   play.press("hlllllep")
-  play.press("h ")
+  play.press("h{each(" ", "o")}")
   expect play.state.season.is_at_hut() and play.message().starts_with("Home safe on day 1")
 }
 
@@ -261,4 +261,77 @@ test "the planner's message fits its two lines, however many steps there are of 
   play.press("")
   expect play.message() == play.state.message
   expect play.message().contains("This footprint") == (goal == footprint)
+}
+
+test "o probes nothing on a proven route" {
+  play = after("{morning}po")
+  expect play.clock() == "06:50" and play.message().starts_with("You're at the hut")
+  expect play.state.season.probed.is_empty() and play.is_as_after("{morning}hhjjj")
+}
+
+test "o probes before each calm step, and before no other" {
+  expect after("{surveyed}j").clock() == "06:30"
+  near = after("{surveyed}jpkkkkkkklo")
+  expect near.clock() == "09:50" and near.is_as_after("{surveyed}jkwkwkwk")
+
+  far = after("{surveyed}p\t\t\to")
+  expect far.clock() == "16:15" and far.message().starts_with("You've reached the seismometer")
+  expect far.state.season.probed.size == 9
+}
+
+test "o probes lapsed steps, crosses a bridge that holds, and may arrive at 20:00" {
+  // The second probe ends at 14:25.
+  found = after("{early_thaw}sjs")
+  expect after(early_thaw).clock() == "12:20" and found.clock() == "14:25"
+  expect found.message().starts_with("70 cm of snow, and then air")
+
+  play = after("{early_thaw}po")
+  expect play.clock() == "20:00" and play.message().starts_with("You're at the hut")
+  expect play.is_as_after("{early_thaw}sjsjsjahahsjsjj")
+}
+
+test "o does nothing if there isn't the light to probe it all" {
+  var play = after("{thaw}po")
+  expect play.state.mode is :planning(_) and play.is_as_after("{thaw}p")
+  play.press("llkkkko")
+  expect play.clock() == "14:50" and play.is_as_after("{thaw}sjsj")
+}
+
+test "o stops short of a bridge that won't hold, and keeps the reading" {
+  start = "{surveyed}kkkkkwsdlwsd"
+  play = after("{start}pkkkkkkkkko")
+  expect play.clock() == "15:00" and play.message().starts_with("You stop short. 45 cm")
+  expect play.square(1, 9) == "@ " and play.square(0, 9) == "45"
+  expect play.screen[19].contains("Rope sound") and play.is_as_after("{start}ahah")
+}
+
+test "o judges a bridge for when the probe ends" {
+  start = "{surveyed}kkkkkwsdlwh"
+  var play = after("{start}pkkkkkkkkk")
+  expect play.clock() == "11:00"
+  expect play.message()
+    == "To this square: 1 step, 1 calm and 0 lapsed, arriving at 11:05, or at 12:05 with probing."
+  play.press("o")
+  expect play.clock() == "12:00" and play.message().ends_with("holds only before 12:00.")
+  expect play.square(1, 9) == "@ " and play.is_as_after("{start}ah")
+}
+
+test "o stops before a step that was drawn as proven, if the probing has made it too late" {
+  // The bridge in column 4 holds until 13:00. It's walked at 12:15, and probed or not.
+  (probe, expected) = each(
+    ("", "You stop. The next step, west, has lapsed while you probed. Probe it, or chance it."),
+    (
+      "a",
+      "You stop short. 55 cm of snow, and then air: a crevasse. The bridge holds only before 13:00.",
+    ),
+  )
+
+  var play = Play { state: App { ..App.new(3), season: Game.new(channel(55)) } }
+  play.press("{"lh".repeat(36)}llllzyl{probe}l")
+  while play.clock() != "12:00" { play.press("lh") }
+  play.press("p")
+  expect [play.square(5, 0), play.square(4, 0)] == ["←×", "←="]
+  play.press("o")
+  expect play.clock() == "13:05" and play.message() == expected
+  expect play.state.season.position == column(5) and play.screen[19].contains("Rope sound")
 }

@@ -147,12 +147,16 @@ fn planning(edit state: App, cursor: Spot) {
 
   ui.styled_text(chart.legend(), wraps: false)
   footer(state.season, journal.of_plan(state.season, cursor, route))
-  ui.styled_text(chart.route_legend(), wraps: false)
+  ui.row(() => {
+    key_hints([("arrows", "cursor"), ("Tab", "next place")])
+    ui.spacer()
+    ui.styled_text(chart.route_legend(), wraps: false)
+  })
+
   key_hints([
-    ("arrows", "cursor"),
-    ("Tab", "next place"),
     ("Space", "walk proven steps"),
     ("c", "calm ones too"),
+    ("o", "probe as you walk"),
     ("p", "close"),
   ])
 
@@ -163,6 +167,7 @@ fn planning(edit state: App, cursor: Spot) {
   if ui.is_pressed(:tab) { state.cycle_cursor(cursor) }
   if ui.is_pressed(:char(' ')) { state.follow_route(cursor, takes_calm: false) }
   if ui.is_pressed(:char('c')) { state.follow_route(cursor, takes_calm: true) }
+  if ui.is_pressed(:char('o')) { state.probe_route(cursor) }
   if ui.is_pressed(:char('p')) or ui.is_pressed(:escape) { state.back_to_map() }
 }
 

@@ -144,7 +144,10 @@ test "the guide's second page and the key hints explain routes" {
   }
 
   expect screen_after("").contains("p plan a route")
-  expect screen_after("p").contains("Space walk proven steps  c calm ones too  p close")
+  expect screen_after("p").lines()[22..].map(line => line.trim()) == [
+    "arrows cursor  Tab next place     →= proven step  →. calm step  →× lapsed step",
+    "Space walk proven steps  c calm ones too  o probe as you walk  p close",
+  ]
 }
 
 test "the guide says that calm ice can still hide a crevasse" {
