@@ -105,7 +105,8 @@ fn routes() {
       "Following a route.",
       "In the planner, Space walks it, and stops before the first step that isn't proven. With c "
         + "you take the calm steps too, at your own risk, and stop before the first lapsed one. "
-        + "Then you can probe that square, or chance it.",
+        + "With o you probe each calm or lapsed step first, an hour each, if there's the light, and "
+        + "stop short of a bridge that won't hold by then, or a footprint that has lapsed meanwhile.",
     )
   })
 }

@@ -138,7 +138,14 @@ test "each page of the guide fits the screen, costs no time and is closed by one
 test "the guide's second page and the key hints explain routes" {
   expect screen_after("?").contains("Tab routes") and screen_after("?\t\t") == screen_after("?")
   for topic in [
-    "A proven step", "lapsed (×)", "The way home.", "Press p", "Space walks", "With c",
+    "A proven step",
+    "lapsed (×)",
+    "The way home.",
+    "Press p",
+    "Space walks",
+    "With c",
+    "With o you probe each calm or lapsed step",
+    "lapsed meanwhile.",
   ] {
     expect screen_after("?\t").lines().join(" ").contains(topic)
   }
