@@ -53,9 +53,12 @@ fn disguised(truth: Glacier, edit rng: Rng) -> Glacier {
     }
   })
 
-  snow_depth = grid_of(spot => {
+  var snow_depth = grid_of(spot => {
     if rng.chance(0.5) { truth.snow_depth.at(spot) } else { Depth(rng.between(60, 99)) }
   })
+
+  // A real glacier has no crevasse under an instrument. These may run there, so they have to hold.
+  for site in truth.sites { snow_depth.set(site.spot, 99) }
 
   Glacier { ..truth, ice: CrackedIce.new(Flow { drift }, edit rng), snow_depth }
 }
@@ -67,6 +70,7 @@ type Seen {
   falls: Int = 0,
   // The kinds of step that were planned onto a square that's a bridge on just one of the glaciers.
   planned: Set<Footing> = Set(),
+  route_probes: Int = 0,
 }
 
 type Twins { one: World, other: World }
@@ -93,6 +97,19 @@ fn Twins.explore(edit self, direction: Direction, is_probe: Bool, edit seen: See
   }
 }
 
+// Presses o and then takes it back, unless one of its probes would rightly tell the glaciers apart.
+fn Twins.try_probing(edit self, cursor: Spot, edit seen: Seen) {
+  (one, other) = (copy @one.state, copy @other.state)
+  var rehearsal = copy one
+  rehearsal.probe_route(cursor)
+  if rehearsal.season.probed.any((spot, found) => @other.truth.snow(spot) != found) { return }
+
+  @press("o")
+  seen.route_probes += @one.state.season.probed.size - one.season.probed.size
+  @one.state = one
+  @other.state = other
+}
+
 // Looks at the routes to each instrument, to the hut and to the ice north of it.
 fn Twins.plan(edit self, edit seen: Seen) {
   for key in "p\t\t\t\t\tkkkhhkkllllkk".chars {
@@ -103,6 +120,8 @@ fn Twins.plan(edit self, edit seen: Seen) {
         seen.planned.add(step.footing)
       }
     }
+
+    @try_probing(cursor, edit seen)
   }
 
   @press("p")
@@ -151,7 +170,7 @@ test "no screen gives away what the surveyor hasn't found out" {
   var seen = Seen {}
   for seed in 0..12 { play_both(u32(seed), edit seen) }
   expect seen.hidden_bridges.size == 4 and seen.probed_bridges > 0 and seen.falls > 0
-  expect seen.planned.size == 3
+  expect seen.planned.size == 3 and seen.route_probes > 0
 }
 
 test "the twins can be told apart once the season is over" {
