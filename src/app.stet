@@ -84,6 +84,9 @@ pub fn App.follow_route(edit self, cursor: Spot, takes_calm: Bool) {
 
 // The planner stays open if there's nothing to follow, or not the light to probe it all.
 pub fn App.probe_route(edit self, cursor: Spot) {
+  // It never ends in a fall.
+  claim @season.holes == old @season.holes
+
   route = routes.best(@season, @strains, cursor) else return
   if route.is_empty() or routes.arrival_with_probing(@season.time, route) is none { return }
   @mode = :playing

@@ -124,17 +124,85 @@ pub fn follow(edit season: Game, route: [Step], takes_calm: Bool) -> Outcome {
   :ended_with(:walked)
 }
 
+spec fn minutes_with_probing(steps: [Step]) -> Int {
+  5 * steps.size + 60 * steps.count(step => step.footing is :calm | :lapsed)
+}
+
 // When the route would end if each calm or lapsed step were probed first, or none if that's after
 // dusk.
 pub fn arrival_with_probing(leaving: Time, route: [Step]) -> Time? {
+  spec arrival = leaving + minutes_with_probing(route)
+  claim if result is some(time) { time == arrival } else { arrival > 20 * 60 }
+
   probes = route.count(step => step.footing is not :proven)
   Time.of(leaving + route.size * day.step_time + probes * day.probe_time)
+}
+
+spec fn joins_up(start: Spot, steps: [Step]) -> Bool {
+  every at in 0..steps.size {
+    end_of(start, steps[..at]).next(steps[at].direction) == steps[at].onto
+  }
+}
+
+// The season after these steps have been walked by hand, with a probe before each unproven one.
+spec fn probed_by_hand(season: Game, steps: [Step]) -> Game {
+  if steps.size == 0 { return season }
+  last = steps[steps.size - 1]
+  after_step(ready_for(probed_by_hand(season, steps[..steps.size - 1]), last), last.direction)
+}
+
+spec fn ready_for(season: Game, step: Step) -> Game {
+  if step.footing is :calm | :lapsed { after_probe(season, step.direction) } else { season }
+}
+
+// Only claims call this, since they can't call `probe` itself.
+fn after_probe(take season: Game, direction: Direction) -> Game {
+  _ = season.probe(direction) catch _ {}
+  season
+}
+
+// Each new footprint is on the route, and each new reading is of one of its calm or lapsed steps.
+spec fn keeps_to(route: [Step], before: Game, after: Game) -> Bool {
+  every spot: Spot {
+    (not after.tracks.has(spot) or before.tracks.has(spot) or route.any(step => step.onto == spot))
+      and (not after.probed.has(spot)
+        or before.probed.has(spot)
+        or route.any(step => step.onto == spot and step.footing is not :proven))
+  }
 }
 
 // Walks the route, and first probes each step that isn't called proven. There has to be the light
 // for that. Returns the step that it stopped before, if it did.
 pub fn probe_along(edit season: Game, route: [Step]) -> Step? {
-  for step in route {
+  proved require joins_up(season.position, route)
+
+  // Nobody falls, whatever the steps are called, and nothing is done off the route.
+  claim season.holes == old season.holes
+  claim keeps_to(route, old season, season)
+
+  // It leaves the season as the route's first probes and steps would by hand. It goes on to the end
+  // of the route or the season, or to a step that isn't proven when it would begin.
+  claim any count in 0..=route.size {
+    walked = probed_by_hand(old season, route[..count])
+    season.position == end_of(old season.position, route[..count]) and match result {
+      some(next) => route.get(count) == next
+        and identical(season, ready_for(walked, next))
+        and not season.is_proven(next.onto, season.time)
+      none => identical(season, walked) and (count == route.size or season.ending is not none)
+    }
+  }
+
+  // If it gets there, it's at the time that the planner gave.
+  claim if result is none and season.ending is none {
+    season.time == old season.time + minutes_with_probing(route)
+  }
+
+  for at, step in route {
+    invariant identical(season, probed_by_hand(old season, route[..at]))
+    invariant season.position == end_of(old season.position, route[..at])
+    invariant season.time == old season.time + minutes_with_probing(route[..at])
+    invariant season.holes == old season.holes and keeps_to(route, old season, season)
+
     if step.footing is not :proven {
       _ = season.probe(step.direction) catch _ { panic("a planned probe was refused") }
     }
