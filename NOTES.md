@@ -5,6 +5,7 @@
   as proven, without probing. But each probe puts the later steps back an hour, so a morning footprint
   can be reached in the afternoon, and give way. That would break rule 10, so `o` stops before it.
   Probing it would save the stop, but would take an hour that the ticket's arrival time leaves out.
+  The planner gives that time even so, and doesn't warn of the stop.
 
 ## Rules that must always hold
 1. A crevasse lies only where the ice is stretching, and runs across that stretch.

@@ -35,6 +35,7 @@ not which ice stretches.
 | `g` | gather the stakes in reach that have been read | 2 min a stake |
 | `p` | plan a route: arrows or Tab move the cursor, `p` or Escape closes it | |
 | Space, `c` | in the planner, walk the route's proven steps, or its calm ones too | 5 min a step |
+| `o` | in the planner, walk the whole route, probing each calm or lapsed step first | 5 min a step, 1 hour a probe |
 | `e` | service the instrument that you're at | 1 hour |
 | `z` | sleep, and read the stakes at dawn | |
 | `v` | watch the stakes drift again | |
@@ -44,6 +45,10 @@ A good start is to plant rows three squares apart, between the hut and the instr
 
 The planner draws the route with the fewest lapsed steps (`→×`), then the fewest calm ones (`→.`), then
 the fewest steps. The rest are proven (`→=`). It crosses no other ice, which is yours to judge.
+
+If a route has calm or lapsed steps, the planner also says when `o` would arrive, or that there isn't
+the light to probe it all. Probing makes the later steps later, so `o` stops short of a bridge that won't
+hold by then, and before a footprint that was drawn as proven but has lapsed meanwhile.
 
 ## What's proved
 These are about the rules and the hidden glacier. Nothing is proved about the keys or the screen.
@@ -69,9 +74,15 @@ These are about the rules and the hidden glacier. Nothing is proved about the ke
   and a bridge under a footprint has at least the snow that it needed then.
 - A planned route joins up from you to the cursor, and arrives by 20:00. Each step is judged for the
   time at which it would begin. That it's the best route, and is found if there is one, is only tested.
-- Following a route leaves the season exactly as walking its first steps by hand would. It takes
-  only proven steps, and calm ones if asked to, and stops only at another kind, a fall or the end of
-  the route or the season. Without the calm ones, it never ends in a fall.
+- Following a route without probing leaves the season exactly as walking its first steps by hand would.
+  It takes only proven steps, and calm ones if asked to, and stops only at another kind, a fall or the
+  end of the route or the season. Without the calm ones, it never ends in a fall.
+- Probing along a route never ends in a fall, never leaves the route, and probes only its calm and
+  lapsed steps. It leaves the season exactly as making the same probes and steps by hand would. It
+  stops only at the end of the route or the season, or before a step that isn't proven when it would
+  begin. If it gets there and the season goes on, it has taken five minutes a step and an hour a
+  probe, which is the time that's worked out for the planner. That it starts only if there's the
+  light is only tested.
 - Each job takes the time in the table above, and a refused one changes nothing. A second fall ends
   the season, and so does stepping into the hut with every instrument serviced, each at its own
   site. So do a second night away from the hut and the end of day 5, and nothing else does. No
@@ -88,7 +99,7 @@ These are about the rules and the hidden glacier. Nothing is proved about the ke
 ## What's checked as it runs
 These would be bugs, so each panics: a stake that's planted twice, or from an empty sledge, or found
 off the ice; a crack that leaves the stretched ice; a flow that doesn't settle; and a planned step
-that's refused.
+or probe that's refused.
 
 ## What's only tested
 - The flow behaves like ice: it stretches above an icefall, and shears along the walls.
@@ -108,7 +119,7 @@ that's refused.
   or luck alone. The test plays 20 glaciers.
 - The screen gives nothing else away. The same keys, on two glaciers that differ under the snow, give
   the same characters and colors on the map, in the messages, on the status line, while aiming or
-  planning, and in the time-lapse.
+  planning, after probing along a route, and in the time-lapse.
 - The screen is faithful: the hatching runs the right way, the readings and the time-lapse have the
   right size and direction, no stake drifts off the screen, a probed bridge has the right
   thickness, color and outlook, and the last map shows the crevasses that you walked over.
