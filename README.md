@@ -51,12 +51,13 @@ the light to probe it all. Probing makes the later steps later, so `o` stops sho
 hold by then, and before a footprint that was drawn as proven but has lapsed meanwhile.
 
 ## What's proved
-These are about the rules and the hidden glacier. Nothing is proved about the keys or the screen.
+These are about the rules and the hidden glacier. Nothing is proved about the keys or the screen,
+including the shading and the way home on the status line.
 - Every crevasse lies in ice that's stretched to breaking, at right angles to the direction of
   greatest stretch, of the four that the map has. The ice on its two sides drifts apart. No action
   changes the glacier.
 - Every stake reading is the drift of that same flow. Only a stake that has stood until the next
-  dawn gives one, every standing stake has one after a night, and none is lost.
+  dawn gives one, every standing stake has one by then, and no reading is lost.
 - The stakes on the sledge and in the ice always add up to 30, and none ever stands in a hole. Only
   planting, gathering and a fall move them. Planting fills the row's unmeasured ice within 12
   squares, leaving out holes, until the sledge is empty, and nowhere else. Gathering takes exactly
@@ -73,33 +74,35 @@ These are about the rules and the hidden glacier. Nothing is proved about the ke
 - A step that's called proven never ends in a fall. No crevasse lies under the hut or an instrument,
   and a bridge under a footprint has at least the snow that it needed then.
 - A planned route joins up from you to the cursor, and arrives by 20:00. Each step is judged for the
-  time at which it would begin. That it's the best route, and is found if there is one, is only tested.
-- Following a route without probing leaves the season exactly as walking its first steps by hand would.
-  It takes only proven steps, and calm ones if asked to, and stops only at another kind, a fall or the
-  end of the route or the season. Without the calm ones, it never ends in a fall.
-- Probing along a route never ends in a fall, never leaves the route, and probes only its calm and
-  lapsed steps. It leaves the season exactly as making the same probes and steps by hand would. It
-  stops only at the end of the route or the season, or before a step that isn't proven when it would
-  begin. If it gets there and the season goes on, it has taken five minutes a step and an hour a
-  probe, which is the time that's worked out for the planner. That it starts only if there's the
-  light is only tested.
-- Each job takes the time in the table above, and a refused one changes nothing. A second fall ends
-  the season, and so does stepping into the hut with every instrument serviced, each at its own
-  site. So do a second night away from the hut and the end of day 5, and nothing else does. No
-  action is accepted after the end.
+  time at which it would begin. It's only tested that calm and lapsed steps are rightly named, and
+  that the best route is found if there is one.
+- Following a route (Space or `c`) leaves the season exactly as the same steps by hand would. Space
+  takes only the proven steps, and never ends in a fall. `c` takes the calm ones too. Both go on until
+  a step of another kind, a fall, or the end of the route or the season. That `c` goes no further
+  after a fall is only tested.
+- Probing along a route (`o`) never ends in a fall, never leaves the route, and probes only its calm
+  and lapsed steps. It leaves the season exactly as the same probes and steps by hand would. It stops
+  early only at the season's end, or before a step that isn't proven by the time it gets there.
+  Otherwise it arrives at the time that the planner works out: five minutes a step, and an hour a
+  probe. That it starts only if there's the light is only tested.
+- Each job takes the time in the table above, and a refused one changes nothing. A fall takes two
+  hours, or the rest of the light.
+- Just four things end the season: a second fall, a second night away from the hut, the end of day 5,
+  and stepping into the hut with every instrument serviced, each at its own site. No action is
+  accepted after that.
 - Every glacier that's made has its four instruments on ice that can't crack, at least 15 steps from
   the hut. Each has a route of at most 40 steps that holds all day and crosses at most four squares
   of stretching ice.
-- What an action reports, and what the season records, depend on the hidden ice only through the
-  square that you probe, the bridge that you fall through and the drift under your stakes at dawn.
-  That's proved for each of today's six actions, in src/secrecy.stet. Whether a step is proven or
-  barred, and how long a footprint lasts, don't depend on it at all. The call that hands over the
-  whole glacier does so only once the season is over.
+- An action tells you nothing of the hidden ice but the snow that you probe or fall through, whether
+  your step holds, and the drift under your stakes at dawn. That's proved for walking, probing,
+  planting, gathering, servicing and sleeping. Whether a step is proven or barred, and how long a
+  footprint lasts, depend only on what you've already found out. The whole glacier is given to the
+  last map only once the season is over.
 
 ## What's checked as it runs
-These would be bugs, so each panics: a stake that's planted twice, or from an empty sledge, or found
-off the ice; a crack that leaves the stretched ice; a flow that doesn't settle; and a planned step
-or probe that's refused.
+The proofs don't rule out these faults, so the game checks for each every time, and panics if it finds
+one: a stake that's planted twice, or from an empty sledge, or found off the ice; a crack that leaves
+the stretched ice; a flow that doesn't settle; and a planned step or probe that's refused.
 
 ## What's only tested
 - The flow behaves like ice: it stretches above an icefall, and shears along the walls.
