@@ -32,3 +32,36 @@ These do what the ticket, README.md or NOTES.md says, but could hurt a player.
 ### What's called proved
 I took out the stop after a fall in `routes.follow`, in a copy. Every claim still held, and only a test
 failed. So it's only tested that a fall stops `c`, which would otherwise walk on from the wrong square.
+
+## 2027-01-09, second review, at c0f3419
+No bug found. Keys are written as above, and the four points above are still open.
+
+### What I tried
+- 300 whole seasons in the built program, against a separate model of the rules, with 256 colors, 16 and
+  `NO_COLOR`. All 56,000 screens matched: the map, the clock, the way home, 7,000 plans of up to 64
+  steps, and the last map. They reached all four endings, and 244 were wins. The model's shading used
+  the program's own formula, so it checks only the drawing of it.
+- Odd input: pastes, the mouse wheel, Alt, function keys, capitals, invalid UTF-8, and 4,000 keys at
+  once. Terminals from 1 by 1 to 500 by 200, and a hangup, SIGTERM or SIGQUIT during the time-lapse.
+- README.md's figures, on seeds that the tests don't use. The eight tested surveys met their limits on
+  2,000 glaciers. Of 300 seasons, the computer player won 165 with stakes, 17 by probing and 12 by luck.
+
+### For the owner to decide
+5. **Three single rows miss README.md's "fewer than 1 in 40".** It says that of "three or more lines of
+   stakes three squares apart". After the ticket's survey, `rkk_kkk_kkk_rz_`, it's 1 in 36 on seeds 0 to
+   99, and 1 in 38 on seeds 0 to 9,999, so point 3's 1 in 41 was a lucky sample. I don't count it as a bug,
+   since README.md limits its figures to eight ways of planting, and this isn't one. But it doesn't name
+   them, so a player can't tell. Should the figure be reworded, or the shading be more careful?
+6. **Calm ice at a survey's edge is four times as risky, and looks the same.** In that survey, on those
+   10,000 glaciers, 1 in 76 calm squares among the stakes hid a crevasse, and 1 in 19 just outside them.
+   The planner treats both alike. One glacier can be far worse: with `--seed 10162`, 9 of 84 calm squares
+   hide one, all on or beyond the outermost stakes, and `rkk_kkk_kkk_rz_pkkkkkkkllllc` falls through a
+   27 cm bridge. Should the edge be shaded unsure, or the guide warn of it?
+7. **The time with probing also ignores a bridge that's already been probed.** Point 1 is about
+   footprints, and probing those wouldn't mend this. With `--seed 3`, `kkklwklwslslwlwp` says "arriving at
+   13:30, or at 19:30 with probing", over a 62 cm bridge that's known to hold only before 14:00. `o` stops
+   short of it at 14:55, and then there isn't the light to probe the way round. The ticket asks for both
+   that time and that stop. Should the planner warn of it?
+8. **A refused probe advises a night out, one step from the hut.** With `--seed 3`, press `k`, `kj` 78
+   times, and `w`. At 19:05 it says "Press z to stop for the night", while the status line says "Hut 5 min,
+   leave by 19:55". Taking that advice spends the bivouac, or ends the season, though `z` asks first.
