@@ -20,6 +20,9 @@ const surveyed = "rkk kkk kkk rz kkklk"
 // The same eight steps, with the probes and some pacing taking until 12:20.
 const early_thaw = "kkkllkkwadkwahlhlhlhl"
 
+// The same eight steps on day 2, when the footprint beside the hut is proven until 15:00.
+const second_thaw = "{"kj".repeat(49)}z{thaw}"
+
 const no_light = "there isn't the light to probe it all"
 
 type Play { state: App, screen: List<Text> = [] }
@@ -334,4 +337,26 @@ test "o stops before a step that was drawn as proven, if the probing has made it
   play.press("o")
   expect play.clock() == "13:05" and play.message() == expected
   expect play.state.season.position == column(5) and play.screen[19].contains("Rope sound")
+}
+
+test "the planner says when probing would stop short of a footprint that lapses on the way" {
+  var play = after("{second_thaw}p")
+  expect play.message()
+    == "To the hut: 8 steps, 0 calm and 6 lapsed, arriving at 13:20, "
+      + "but probing would stop short at 19:10."
+  play.press("o")
+  expect play.clock() == "19:10" and play.message().contains("The next step, south, has lapsed")
+
+  expect after("kadkadkawllsdkzykkwadkwadkwajjpllkkkk").message()
+    == "To this square: 2 steps, 0 calm and 1 lapsed, arriving at 14:40, "
+      + "but probing would stop short at 15:35. This footprint is proven until 15:00 each day."
+}
+
+test "the planner says when probing would stop short of a bridge that's already been probed" {
+  var play = after("kkklwklwslslwlwp")
+  expect play.message()
+    == "To the hut: 9 steps, 0 calm and 6 lapsed, arriving at 13:30, "
+      + "but probing would stop short at 14:55."
+  play.press("o")
+  expect play.clock() == "14:55" and play.message().starts_with("You stop short. 62 cm")
 }
