@@ -197,6 +197,17 @@ pub fn probe_along(edit season: Game, route: [Step]) -> Step? {
     season.time == old season.time + minutes_with_probing(route)
   }
 
+  // An arrival that the planner gives is kept, unless a probe on the way finds a bridge that won't
+  // hold, or the season ends.
+  claim if arrival_with_probing(old season.time, route) is some(promised) {
+    match result {
+      some(next) => not (old season.probed).has(next.onto)
+        and season.probed.get(next.onto) is some(found)
+        and not found.holds(season.time)
+      none => season.time == promised or season.ending is not none
+    }
+  }
+
   for at, step in route {
     invariant identical(season, probed_by_hand(old season, route[..at]))
     invariant season.position == end_of(old season.position, route[..at])
