@@ -1,11 +1,7 @@
 # Notes
 
 ## Open questions
-- Should `o` probe a footprint that lapses on the way? The ticket has it walk every step that's drawn
-  as proven, without probing. But each probe puts the later steps back an hour, so a morning footprint
-  can be reached in the afternoon, and give way. That would break rule 10, so `o` stops before it.
-  Probing it would save the stop, but would take an hour that the ticket's arrival time leaves out.
-  The planner gives that time even so, and doesn't warn of the stop.
+None.
 
 ## Rules that must always hold
 1. A crevasse lies only where the ice is stretching, and runs across that stretch.
@@ -24,6 +20,8 @@
 10. A step that's called proven never ends in a fall, and Space takes no other kind.
 11. Following a route leaves the season exactly as making the same probes and steps by hand would.
 12. `o` never leaves the drawn route, and probes no square that's off it.
+13. When the planner gives an arrival with probing, `o` keeps it, unless one of its own probes finds a
+    bridge that won't hold, or the season ends.
 
 ## Other rules
 - A square is 20 m wide. The flow is steady and moves the ice less than two meters a day, so
@@ -87,11 +85,12 @@
   before the first lapsed one, naming its direction and kind. A fall or the season's end stops either.
 - If a route has calm or lapsed steps, the message also gives the arrival time with probing, which is
   an hour later for each. If that's after 20:00, it says instead that there isn't the light to probe
-  it all.
+  it all. Otherwise, if a step that's drawn as proven won't be so when `o` gets there, it says instead
+  that probing would stop short, at the time when the first such step would begin.
 - `o` closes the planner and follows the drawn route. It probes before each step that's drawn as calm
   or lapsed, and before no other. It does nothing, and the planner stays open, if there's no route,
   the cursor is on the surveyor or there isn't the light.
 - `o` takes a step only if it's proven when it really begins, so it never falls. It stops short of a
   probed bridge that won't hold by then, and keeps the reading. It stops before a footprint that has
-  lapsed by then, even on calm ice, and says so. The season's end stops it too.
+  lapsed by then, even on calm ice, says so, and doesn't probe it. The season's end stops it too.
 - A season isn't saved. The next glacier is the one with the next seed.

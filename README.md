@@ -48,7 +48,8 @@ the fewest steps. The rest are proven (`→=`). It crosses no other ice, which i
 
 If a route has calm or lapsed steps, the planner also says when `o` would arrive, or that there isn't
 the light to probe it all. Probing makes the later steps later, so `o` stops short of a bridge that won't
-hold by then, and before a footprint that was drawn as proven but has lapsed meanwhile.
+hold by then, and before a footprint that was drawn as proven but has lapsed meanwhile. If your own
+notes and footprints already show such a stop, the planner gives its time in place of the arrival.
 
 ## What's proved
 These are about the rules and the hidden glacier. Nothing is proved about the keys or the screen,
@@ -85,6 +86,10 @@ including the shading and the way home on the status line.
   early only at the season's end, or before a step that isn't proven by the time it gets there.
   Otherwise it arrives at the time that the planner works out: five minutes a step, and an hour a
   probe. That it starts only if there's the light is only tested.
+- When the planner works out an arrival with probing, `o` keeps it, unless one of its own probes finds
+  a bridge that won't hold, or the season ends. The planner withholds that arrival only if it's after
+  20:00, or a step that's drawn as proven won't be by then, and it finds the first such step's time.
+  That `o` really stops at that time is only tested.
 - Each job takes the time in the table above, and a refused one changes nothing. A fall takes two
   hours, or the rest of the light.
 - Just four things end the season: a second fall, a second night away from the hut, the end of day 5,

@@ -88,7 +88,7 @@ pub fn App.probe_route(edit self, cursor: Spot) {
   claim @season.holes == old @season.holes
 
   route = routes.best(@season, @strains, cursor) else return
-  if route.is_empty() or routes.arrival_with_probing(@season.time, route) is none { return }
+  if route.is_empty() or routes.forecast(@season, route) is :too_dark { return }
   @mode = :playing
   @message = match routes.probe_along(edit @season, route) {
     some(next) => journal.of_probing_stop(@season, next)

@@ -279,6 +279,11 @@ pub fn Game.probe(edit self, direction: Direction) -> Event {
       and @time == old @time + 60
   }
 
+  // A probe takes no proof away, even from a footprint that turns out to be on a bridge.
+  claim every spot: Spot, time: Time {
+    if (old self).is_proven(spot, time) { @is_proven(spot, time) }
+  }
+
   // Any new square of ice but a hole can be probed while there's light for it.
   claim succeeds
     == (ahead is some(spot)

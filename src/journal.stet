@@ -83,9 +83,11 @@ fn of_route(season: Game, goal: Spot, route: List<Step>?) -> Text {
 }
 
 fn of_probing(season: Game, route: [Step]) -> Text {
-  finish = routes.arrival_with_probing(season.time, route)
-    else return "but there isn't the light to probe it all"
-  "or at {clock(finish)} with probing"
+  match routes.forecast(season, route) {
+    :arrives(time) => "or at {clock(time)} with probing"
+    :stops_short(time) => "but probing would stop short at {clock(time)}"
+    :too_dark => "but there isn't the light to probe it all"
+  }
 }
 
 fn place_name(season: Game, spot: Spot) -> Text {

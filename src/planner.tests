@@ -266,6 +266,19 @@ test "the planner's message fits its two lines, however many steps there are of 
   expect play.message().contains("This footprint") == (goal == footprint)
 }
 
+test "the planner's message fits when probing would stop short, too" {
+  var play = after("kkj")
+  footprint = play.state.season.tracks.keys()[1]
+  step = Step { direction: :north, onto: footprint, footing: :proven }
+  (calm, lapsed, proven) = each((1, 10, 10), (10, 1, 10), (1, 1, 100))
+  route = List.filled(calm, Step { ..step, footing: :calm })
+    + List.filled(lapsed, Step { ..step, footing: :lapsed })
+    + List.filled(proven, step)
+  play.state.message = journal.of_plan(play.state.season, footprint, route)
+  play.press("")
+  expect play.message() == play.state.message and play.message().contains("would stop short")
+}
+
 test "o probes nothing on a proven route" {
   play = after("{morning}po")
   expect play.clock() == "06:50" and play.message().starts_with("You're at the hut")

@@ -128,14 +128,51 @@ spec fn minutes_with_probing(steps: [Step]) -> Int {
   5 * steps.size + 60 * steps.count(step => step.footing is :calm | :lapsed)
 }
 
-// When the route would end if each calm or lapsed step were probed first, or none if that's after
-// dusk.
-pub fn arrival_with_probing(leaving: Time, route: [Step]) -> Time? {
-  spec arrival = leaving + minutes_with_probing(route)
-  claim if result is some(time) { time == arrival } else { arrival > 20 * 60 }
+// How a route would go with a probe before each calm or lapsed step, if those probes all found snow
+// that holds. `stops_short` has the time of the first step that would no longer be proven.
+pub type Forecast = arrives(Time) | stops_short(Time) | too_dark
+
+// The first steps that are called proven are still so when they'd begin, after the earlier probes.
+spec fn stays_proven(season: Game, route: [Step], count: Int) -> Bool {
+  every at in 0..count {
+    route[at].footing is not :proven
+      or season.is_proven(route[at].onto, season.time + minutes_with_probing(route[..at]))
+  }
+}
+
+pub fn forecast(season: Game, route: [Step]) -> Forecast {
+  spec arrival = season.time + minutes_with_probing(route)
+  claim (result is :too_dark) == (arrival > 20 * 60)
+  claim if result is :arrives(time) { time == arrival and stays_proven(season, route, route.size) }
+  claim if result is :stops_short(time) {
+    any at in 0..route.size {
+      time == season.time + minutes_with_probing(route[..at])
+        and stays_proven(season, route, at)
+        and route[at].footing is :proven
+        and not season.is_proven(route[at].onto, time)
+    }
+  }
 
   probes = route.count(step => step.footing is not :proven)
-  Time.of(leaving + route.size * day.step_time + probes * day.probe_time)
+  if season.time + route.size * day.step_time + probes * day.probe_time > day.dusk {
+    return :too_dark
+  }
+
+  var time = season.time
+  for at, step in route {
+    invariant time == season.time + minutes_with_probing(route[..at])
+    invariant stays_proven(season, route, at)
+
+    if step.footing is not :proven {
+      time += day.probe_time
+    } else if not season.is_proven(step.onto, time) {
+      return :stops_short(time)
+    }
+
+    time += day.step_time
+  }
+
+  :arrives(time)
 }
 
 spec fn joins_up(start: Spot, steps: [Step]) -> Bool {
@@ -199,7 +236,7 @@ pub fn probe_along(edit season: Game, route: [Step]) -> Step? {
 
   // An arrival that the planner gives is kept, unless a probe on the way finds a bridge that won't
   // hold, or the season ends.
-  claim if arrival_with_probing(old season.time, route) is some(promised) {
+  claim if forecast(old season, route) is :arrives(promised) {
     match result {
       some(next) => not (old season.probed).has(next.onto)
         and season.probed.get(next.onto) is some(found)
@@ -213,6 +250,10 @@ pub fn probe_along(edit season: Game, route: [Step]) -> Step? {
     invariant season.position == end_of(old season.position, route[..at])
     invariant season.time == old season.time + minutes_with_probing(route[..at])
     invariant season.holes == old season.holes and keeps_to(route, old season, season)
+    invariant every spot, _ in old season.probed { season.probed.has(spot) }
+    invariant every spot: Spot, time: Time {
+      if (old season).is_proven(spot, time) { season.is_proven(spot, time) }
+    }
 
     if step.footing is not :proven {
       _ = season.probe(step.direction) catch _ { panic("a planned probe was refused") }

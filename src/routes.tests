@@ -190,6 +190,18 @@ fn Diary.probe_by_hand(edit self, route: [Step], edit halts: Set<Halt>) -> Step?
   none
 }
 
+// What the diary says of probing along a route, before any of those probes is made.
+fn Diary.forecast(self, route: [Step]) -> Forecast {
+  var time = Int(@season.time), stops = List<Int>()
+  for step in route {
+    if step.footing is :proven and @footing(step.onto, time) != :proven { stops.push(time) }
+    time += if step.footing is :proven { 5 } else { 65 }
+  }
+
+  if time > 20 * 60 { return :too_dark }
+  if stops.first() is some(first) { :stops_short(first) } else { :arrives(time) }
+}
+
 test "probing along a route is making its probes and steps by hand, and never falls" {
   set_time_limit(120s)
   var halts = Set<Halt>()
@@ -200,14 +212,22 @@ test "probing along a route is making its probes and steps by hand, and never fa
         route = best(diary.season, diary.strains, goal) else continue
         (lapsed, calm, steps) = diary.score_of(route, goal)
         arrival = diary.season.time + 5 * steps + 60 * (lapsed + calm)
-        expect arrival_with_probing(diary.season.time, route) == Time.of(arrival)
-        if arrival > 20 * 60 { continue }
+        foreseen = forecast(diary.season, route)
+        expect foreseen == diary.forecast(route)
+        if foreseen is :too_dark { continue }
 
         var by_hand = copy diary, season = copy diary.season
         stop = probe_along(edit season, route)
         expect stop == by_hand.probe_by_hand(route, edit halts) and season == by_hand.season
         expect season.holes == diary.season.holes
         if stop is none { expect season.position == goal and season.time == arrival }
+
+        // Only one of its own probes can make it go otherwise than was foreseen.
+        match stop {
+          none => expect foreseen == :arrives(season.time)
+          some(next) if next.footing is :proven => expect foreseen == :stops_short(season.time)
+          some(_) => {}
+        }
       }
     })
   }
