@@ -373,3 +373,15 @@ test "the planner says when probing would stop short of a bridge that's already 
   play.press("o")
   expect play.clock() == "14:55" and play.message().starts_with("You stop short. 62 cm")
 }
+
+test "a stop advises a probe only if there's the light for it and the step" {
+  too_late = "and there isn't the light to probe it and go on."
+  (keys, clock, expected) = each(
+    ("kkk{"lh".repeat(76)}p ", "18:55", "is lapsed. Probe it, or chance it."),
+    ("kk{"kj".repeat(77)}p ", "19:00", "is lapsed, {too_late}"),
+    ("{second_thaw}po", "19:10", "has lapsed while you probed, {too_late}"),
+  )
+
+  play = after(keys)
+  expect play.clock() == clock and play.message() == "You stop. The next step, south, {expected}"
+}

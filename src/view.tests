@@ -282,6 +282,25 @@ test "z stops for the night when a row is refused for lack of light, as the refu
   expect screen_after("{until_dusk}rllll z").contains("Sleep out on the ice?")
 }
 
+const no_daylight = "There isn't enough daylight left for that"
+const advice_to_walk = "{no_daylight}, but there's still light to walk."
+const advice_to_sleep = "{no_daylight}. Press z to stop for the night."
+
+test "a probe that's refused for lack of light doesn't advise z while the hut is in reach" {
+  (near, far) = ("k{"kj".repeat(78)}w", "kkk{"lh".repeat(81)}w")
+  (keys, time, status, expected) = each(
+    (near, "19:05", "Hut 5 min", advice_to_walk),
+    ("{near}jw", "19:10", "At the hut", advice_to_sleep),
+    (far, "19:45", "Hut 15+ min", advice_to_walk),
+    ("{far}lw", "19:50", "Hut 20+ min", advice_to_sleep),
+  )
+
+  var state = on(Glacier.new(3))
+  screen = press(edit state, keys)
+  expect shows(screen, time, carried: 30) and screen.contains(status)
+  expect message_on(screen) == expected
+}
+
 test "any key that a screen says to press does something there" {
   set_time_limit(120s)
   at_the_radar = "llllll"
