@@ -3,7 +3,9 @@ import extra/term_ui as ui
 import ./app { App }
 import ./game { Game }
 import ./glacier { Glacier }
+import ./grid { Direction, grid_of }
 import ./journal
+import ./notebook { Strain }
 import ./routes { Footing, Step }
 import ./samples { channel, column }
 import ./view
@@ -384,4 +386,40 @@ test "a stop advises a probe only if there's the light for it and the step" {
 
   play = after(keys)
   expect play.clock() == clock and play.message() == "You stop. The next step, south, {expected}"
+}
+
+// Whether a probe and then a step this way would both be made, by hand.
+fn can_probe_and_go_on(take season: Game, direction: Direction) -> Bool {
+  _ = season.probe(direction) catch _ { return false }
+  _ = season.walk(direction) catch _ { return false }
+  true
+}
+
+test "whatever stops before a calm or lapsed step advises a probe just when that would get on" {
+  set_time_limit(120s)
+
+  // The way home has five footprints from the morning, and then one that's proven until 15:00. A
+  // stake takes the clock off the five-minute marks.
+  var start = Play { state: App { ..App.new(3), season: Game.new(channel(90)) } }
+  start.press("{"lh".repeat(49)}z{each("", "rhhh r")}llllllll{"lh".repeat(38)}")
+  is_calm = each(false, true)
+  if is_calm { start.state.strains = grid_of(_ => some(Strain.calm)) }
+
+  var advice = Set<(Str, Bool)>()
+  for step in "lh".repeat(42).chars {
+    for key in [" ", "c", "o"] {
+      var play = copy start
+      play.press("p{key}")
+      if not play.message().starts_with("You stop. The next step, west,") { continue }
+      can_probe = can_probe_and_go_on(play.state.season, :west)
+      expect play.message().contains("Probe it") == can_probe
+      expect play.message().ends_with("there isn't the light to probe it and go on.") != can_probe
+      advice.add((key, can_probe))
+    }
+
+    start.press("{step}")
+  }
+
+  // Each key has given both kinds of advice, except that c doesn't stop on calm ice.
+  expect advice.size == if is_calm { 4 } else { 6 }
 }

@@ -301,6 +301,41 @@ test "a probe that's refused for lack of light doesn't advise z while the hut is
   expect message_on(screen) == expected
 }
 
+// Whether the status line gives minutes to the hut, and they fit by 20:00.
+fn is_hut_in_reach(screen: Str, now: day.Time) -> Bool {
+  (_, some(way)) = screen.lines()[19].cut_text("Hut ") else return false
+  minutes = way.cut(' ').0.trim_suffix("+").to_int() else panic("it gives no minutes")
+  now + minutes <= 20 * 60
+}
+
+test "whatever is refused for lack of light, the advice agrees with the status line" {
+  set_time_limit(120s)
+
+  // There are stakes to gather, and one more takes the clock off the five-minute marks.
+  var state = on_channel(90)
+  _ = press(edit state, "rlllll rz {each("", "rhhh r")}")
+
+  // The way out is proven if it's walked after 15:00, and the last one is longer than the estimate.
+  _ = press(edit state, each("", "lh".repeat(54)) + each("", "lllll", "ljllllk"))
+  var refused = Set<Str>()
+  for step in "lh".repeat(85).chars {
+    if state.season.time >= 19 * 60 {
+      for job in ["d", "e", "g", "rjlllll ", "l"] {
+        var trial = copy state
+        screen = press(edit trial, job)
+        if not message_on(screen).starts_with(no_daylight) { continue }
+        refused.add(job)
+        can_walk = is_hut_in_reach(screen, trial.season.time)
+        expect message_on(screen) == if can_walk { advice_to_walk } else { advice_to_sleep }
+      }
+    }
+
+    _ = press(edit state, "{step}")
+  }
+
+  expect refused.size >= 4
+}
+
 test "any key that a screen says to press does something there" {
   set_time_limit(120s)
   at_the_radar = "llllll"
