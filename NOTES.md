@@ -1,7 +1,9 @@
 # Notes
 
 ## Open questions
-None.
+- Should "Press e to service it" change after 19:00? Reaching an instrument says so even when there
+  isn't the light. The ticket on advice near dusk doesn't name it, and the refusal costs no time and
+  gives the right advice, so it's unchanged.
 
 ## Rules that must always hold
 1. A crevasse lies only where the ice is stretching, and runs across that stretch.
@@ -38,7 +40,9 @@ None.
 - Either fall puts a stake that stood on the bridge back on the sledge, and takes no longer for it.
   The first fall's message says so. A reading that the stake had given stays, and an unread one gives
   none. That's the one way, besides gathering, that a stake comes back.
-- The day runs from 06:00 to 20:00, and a job that wouldn't finish by then is refused.
+- The day runs from 06:00 to 20:00, and a job that wouldn't finish by then is refused. Away from
+  the hut, if the status line's minutes to it still fit by 20:00, even as an estimate, the refusal says
+  that there's still light to walk. Otherwise it advises `z`.
 - One night may be spent away from the hut. A second ends the season.
 - There are 30 stakes, and the rope reaches 12 squares. A row has five, two squares apart. It leaves
   out holes, and squares that aren't ice, are out of reach, or have already had a stake. Those cost
@@ -93,4 +97,6 @@ None.
 - `o` takes a step only if it's proven when it really begins, so it never falls. It stops short of a
   probed bridge that won't hold by then, and keeps the reading. It stops before a footprint that has
   lapsed by then, even on calm ice, says so, and doesn't probe it. The season's end stops it too.
+- A stop before a calm or lapsed step, by Space, `c` or `o`, advises a probe only if the probe and the
+  step would both finish by 20:00. Otherwise it says that there isn't the light to probe it and go on.
 - A season isn't saved. The next glacier is the one with the next seed.

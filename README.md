@@ -136,4 +136,5 @@ the stretched ice; a flow that doesn't settle; and a planned step or probe that'
 - Lapsed footprints, and the three kinds of step, have characters of their own.
 - No mark is drawn in its background's color, whether the terminal has 16 colors or 256.
 - The keys, and the screen's advice on which to press, how far apart to plant and how far to trust
-  calm ice.
+  calm ice. Near dusk, a refusal doesn't advise a night out while the status line's minutes to the hut
+  still fit, and a stop on a route advises a probe only if there's the light to go on after it.

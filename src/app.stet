@@ -77,7 +77,7 @@ pub fn App.follow_route(edit self, cursor: Spot, takes_calm: Bool) {
   if route.is_empty() { return }
   @mode = :playing
   @message = match routes.follow(edit @season, route, takes_calm) {
-    :stopped_before(step) => journal.of_stop(step)
+    :stopped_before(step) => journal.of_stop(@season, step)
     :ended_with(event) => journal.of_event(@season, event)
   }
 }

@@ -95,15 +95,20 @@ fn place_name(season: Game, spot: Spot) -> Text {
   if season.site_at(spot) is some(site) { "the {site.instrument.title}" } else { "this square" }
 }
 
-pub fn of_stop(next: Step) -> Text {
-  "You stop. The next step, {next.direction.name}, is {next.footing.name}. Probe it, or chance it."
+pub fn of_stop(season: Game, next: Step) -> Text {
+  stop_before(next, "is {next.footing.name}", season.time)
 }
 
 // Probing along a route stops before a probed bridge that's too thin, or else a lapsed footprint.
 pub fn of_probing_stop(season: Game, next: Step) -> Text {
   if season.probed.get(next.onto) is some(found) { return of_refusal(season, :too_thin(found)) }
-  "You stop. The next step, {next.direction.name}, has lapsed while you probed. "
-    + "Probe it, or chance it."
+  stop_before(next, "has lapsed while you probed", season.time)
+}
+
+fn stop_before(next: Step, reason: Str, now: Time) -> Text {
+  stop = "You stop. The next step, {next.direction.name}, {reason}"
+  if now + day.probe_time + day.step_time <= day.dusk { return "{stop}. Probe it, or chance it." }
+  "{stop}, and there isn't the light to probe it and go on."
 }
 
 pub fn of_event(season: Game, event: Event) -> Text {
@@ -151,6 +156,8 @@ fn of_snow(found: Snow, now: Time) -> Text {
 pub fn of_refusal(season: Game, refusal: Refusal) -> Text {
   match refusal {
     :season_over => "The season is over."
+    :too_dark if has_light_to_walk_home(season) =>
+      "There isn't enough daylight left for that, but there's still light to walk."
     :too_dark => "There isn't enough daylight left for that. Press z to stop for the night."
     :not_ice => "There's no glacier that way."
     :open_crevasse => "That's the hole that you climbed out of."
@@ -161,6 +168,12 @@ pub fn of_refusal(season: Game, refusal: Refusal) -> Text {
     :nothing_to_gather => "No stake that's been read is within the rope's reach."
     :nothing_to_service => "Nothing here needs servicing."
   }
+}
+
+// This agrees with the status line. A proven way there always ends by dusk, and is never quicker
+// than the estimate.
+fn has_light_to_walk_home(season: Game) -> Bool {
+  not season.is_at_hut() and season.time + routes.least_minutes_home(season) <= day.dusk
 }
 
 pub fn of_ending(season: Game, ending: Ending) -> Text {

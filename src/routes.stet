@@ -268,6 +268,11 @@ pub fn probe_along(edit season: Game, route: [Step]) -> Step? {
   none
 }
 
+// This allows for no detours, since it can't know which the player will need.
+pub fn least_minutes_home(season: Game) -> Int {
+  season.position.steps_to(season.hut()) * day.step_time
+}
+
 // The quickest way home that's wholly proven, and the last minute at which any such way could
 // start.
 pub data WayHome { minutes: Int, leave_by: Time }

@@ -259,8 +259,7 @@ fn footer(season: Game, message: Str) {
 fn way_home(season: Game) -> Text {
   if season.is_at_hut() { return "At the hut" }
 
-  // This allows for no detours, since it can't know which the player will need.
-  estimate = "Hut {season.position.steps_to(season.hut()) * day.step_time}+ min"
+  estimate = "Hut {routes.least_minutes_home(season)}+ min"
   if season.ending is not none { return "{estimate} away" }
   way = routes.way_home(season) else return "{estimate}, no way proven"
   "Hut {way.minutes} min, leave by {day.clock(way.leave_by)}"

@@ -274,8 +274,8 @@ test "rows as far apart as the screen advises show all of the ice between them" 
   }
 }
 
-// Paces between the hut and the next square until 19:55, and ends on the ice.
-const until_dusk = "{"lh".repeat(83)}l"
+// Paces between the hut and the next square, and ends three steps out at 19:55.
+const until_dusk = "{"lh".repeat(82)}lll"
 
 test "z stops for the night when a row is refused for lack of light, as the refusal says" {
   expect screen_after("{until_dusk}rllll ").contains("Press z to stop for the night")
