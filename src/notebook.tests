@@ -67,6 +67,9 @@ fn lines_along(norths: [Int]) -> List<Aim> {
   norths.flat_map(north => [-5, 5].map(east => Aim { east, north, axis: :east_west }))
 }
 
+// What `rkk kkk kkk r` plants from the hut.
+const single_rows = [2, 5, 8].map(north => Aim { east: 0, north, axis: :east_west })
+
 // Six rows side by side, across the valley.
 fn rows_across(gap: Int) -> List<Aim> {
   List.filled_by(6, i => Aim { east: gap * (i - 2) - 1, north: 6, axis: :north_south })
@@ -96,7 +99,7 @@ fn Survey.add(edit self, truth: Glacier, aims: [Aim]) {
 
 test "one day's survey finds calm ice, and a crevasse under it is as rare as README.md says" {
   set_time_limit(120s)
-  var rng = random.new(0), close = List.filled(3, Survey {}), sparse = List.filled(5, Survey {})
+  var rng = random.new(0), close = List.filled(4, Survey {}), sparse = List.filled(5, Survey {})
   for seed in 0..100 {
     truth = Glacier.new(u32(seed))
     scattered = List.filled_by(6, _ => Aim {
@@ -110,6 +113,7 @@ test "one day's survey finds calm ice, and a crevasse under it is as rare as REA
     close[0].add(truth, lines_along([2, 5, 8]))
     close[1].add(truth, rows_across(3))
     close[2].add(from_site, lines_along([-3, 0, 3]))
+    close[3].add(truth, single_rows)
     sparse[0].add(truth, lines_along([2, 6, 10]))
     sparse[1].add(truth, rows_across(4))
     sparse[2].add(from_site, lines_along([-4, 0, 4]))

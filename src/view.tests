@@ -161,6 +161,13 @@ test "the guide says that calm ice can still hide a crevasse" {
   expect screen_after("?").lines().join(" ").contains("calm ice can still hide a crevasse")
 }
 
+test "the guide says that calm ice is riskier beyond the stakes" {
+  expect screen_after("?")
+    .lines()
+    .join(" ")
+    .contains("beyond the outermost stakes is several times riskier than calm ice among them")
+}
+
 test "whatever is pressed, everything fits the screen" (choices: List<u8>, depth: snow.Depth) {
   set_time_limit(120s)
   var state = on_channel(depth), session = ui.Session.new((80, 24))
