@@ -75,7 +75,31 @@ fn rows_across(gap: Int) -> List<Aim> {
   List.filled_by(6, i => Aim { east: gap * (i - 2) - 1, north: 6, axis: :north_south })
 }
 
-type Survey { calm: Int = 0, cracked_calm: Int = 0, breaking: Int = 0, cracked_breaking: Int = 0 }
+// Some squares, and how many of them hide a crevasse.
+type Tally { squares: Int = 0, cracked: Int = 0 }
+
+fn Tally.add(edit self, is_cracked: Bool) {
+  @squares += 1
+  @cracked += Int(is_cracked)
+}
+
+fn Tally.is_under_one_in(self, odds: Int) -> Bool { @cracked * odds < @squares }
+
+// The calm squares are counted all together, and then by where they lie.
+type Survey {
+  calm: Tally = Tally {},
+  among: Tally = Tally {},
+  outside: Tally = Tally {},
+  breaking: Tally = Tally {},
+}
+
+// Whether this square is on or within the rectangle of the outermost stakes.
+fn is_among(staked: [Spot], spot: Spot) -> Bool {
+  staked.any(stake => stake.x <= spot.x)
+    and staked.any(stake => stake.x >= spot.x)
+    and staked.any(stake => stake.y <= spot.y)
+    and staked.any(stake => stake.y >= spot.y)
+}
 
 // Plants by the game's own rules, sleeps, and counts the crevasses under the morning's shading.
 fn Survey.add(edit self, truth: Glacier, aims: [Aim]) {
@@ -86,15 +110,29 @@ fn Survey.add(edit self, truth: Glacier, aims: [Aim]) {
   }
 
   _ = season.sleep()
+  staked = season.stakes.planted.keys()
   for spot in grid.spots.filter(spot => truth.terrain.at(spot) is :ice) {
-    cracked = Int(truth.ice.crevasses.has(spot))
+    is_cracked = truth.ice.crevasses.has(spot)
     match strain(season.stakes.readings, spot) {
-      some(:calm) => (@calm, @cracked_calm) = (@calm + 1, @cracked_calm + cracked)
-      some(:breaking(_)) =>
-        (@breaking, @cracked_breaking) = (@breaking + 1, @cracked_breaking + cracked)
+      some(:calm) => {
+        @calm.add(is_cracked)
+        if is_among(staked, spot) { @among.add(is_cracked) } else { @outside.add(is_cracked) }
+      }
+      some(:breaking(_)) => @breaking.add(is_cracked)
       some(:doubtful) | none => {}
     }
   }
+}
+
+const readme: [u8] = embed "../README.md"
+
+// The limits in this row of README.md's table, for calm ice among the stakes and outside them.
+fn limits_in_readme(kind: Str) -> (Int, Int) {
+  row = readme.utf8_lossy().lines().first_where(line => line.trim().starts_with("| {kind} |"))
+    else panic("README.md gives no limits for that kind of survey")
+  [1, among, 1, outside] =
+    row.words().filter_map(word => word.to_int()) else panic("that row hasn't two limits")
+  (among, outside)
 }
 
 test "one day's survey finds calm ice, and a crevasse under it is as rare as README.md says" {
@@ -121,11 +159,23 @@ test "one day's survey finds calm ice, and a crevasse under it is as rare as REA
     sparse[4].add(truth, scattered)
   }
 
-  for survey in close { expect survey.cracked_calm * 40 < survey.calm }
-  for survey in sparse { expect survey.cracked_calm * 25 < survey.calm }
+  for (kind, surveys) in [("Close", close), ("Sparse", sparse)] {
+    (among, outside) = limits_in_readme(kind)
+    for survey in surveys {
+      expect survey.among.is_under_one_in(among) and survey.outside.is_under_one_in(outside)
+    }
+  }
+
+  // The guide advises a close survey, and says that its edge is several times riskier.
+  for Survey { among, outside, .. } in close {
+    expect outside.cracked * among.squares > 3 * among.cracked * outside.squares
+  }
+
+  for survey in close { expect survey.calm.is_under_one_in(40) }
+  for survey in sparse { expect survey.calm.is_under_one_in(25) }
 
   // Shading that never said calm would meet those limits too.
   for survey in close + sparse {
-    expect survey.calm > 25 * 100 and survey.cracked_breaking * 4 > survey.breaking
+    expect survey.calm.squares > 25 * 100 and survey.breaking.cracked * 4 > survey.breaking.squares
   }
 }
