@@ -58,7 +58,8 @@
 - On day 5, planting is still allowed. Planting, aiming at an unread stake and the advice on aiming
   say that the season ends before the stake can be read.
 - Calm is an inference, and may be wrong. The guide says plainly that calm ice can still hide a
-  crevasse. Each of its two pages fits on one screen, and one Space closes it from either.
+  crevasse, and that it's several times riskier beyond the outermost stakes than among them. Each of its
+  two pages fits on one screen, and one Space closes it from either.
 - A season is hard enough that the simple computer surveyor wins about half of them, while probing
   alone and luck alone win few.
 - The time-lapse magnifies the drift 100 times, or less if that would take a stake off the map.

@@ -51,6 +51,30 @@ the light to probe it all. Probing makes the later steps later, so `o` stops sho
 hold by then, and before a footprint that was drawn as proven but has lapsed meanwhile. If your own
 notes and footprints already show such a stop, the planner gives its time in place of the arrival.
 
+## How far to trust calm ice
+Calm ice beyond the outermost stakes looks the same as calm ice among them, but with rows three squares
+apart it's several times riskier. This is how many calm squares hide a crevasse after one day's survey.
+A square is among the stakes if it's on or within the rectangle of the outermost ones.
+
+| Survey | Among the stakes | Outside them |
+|-|-|-|
+| Close | fewer than 1 in 60 | fewer than 1 in 15 |
+| Sparse | fewer than 1 in 25 | fewer than 1 in 10 |
+
+The figures are for just these nine surveys. A line is two rows end to end, from west to east.
+- **Close,** with the rows three squares apart:
+  - three single rows, 2, 5 and 8 squares north of the hut (`rkk kkk kkk r`, with Space for each gap)
+  - three lines, 2, 5 and 8 squares north of the hut
+  - three lines, with the middle one through an instrument
+  - six rows from north to south, side by side, with their middles 6 squares north of the hut
+- **Sparse:**
+  - each of the last three, but four squares apart
+  - two lines, 3 and 6 squares north of the hut
+  - six rows at random, up to 8 squares east or west of the hut and 10 north
+
+In each, more than 1 in 4 hatched squares hide a crevasse. These are averages over seeds 0 to 99, and one
+glacier can be far worse.
+
 ## What's proved
 These are about the rules and the hidden glacier. Nothing is proved about the keys or the screen,
 including the shading and the way home on the status line.
@@ -118,11 +142,8 @@ the stretched ice; a flow that doesn't settle; and a planned step or probe that'
   minutes and last start. They're compared with a slow model, at many hours on real glaciers.
 - A row is five stakes, two squares apart.
 - The time-lapse never says that ice is calm, since it can't show a slight or sideways pull.
-- The shading is an estimate, and calm ice isn't safe ice. After one day's survey, with three or
-  more lines of stakes three squares apart, fewer than 1 in 40 calm squares hide a crevasse. With
-  lines four apart, only two lines, or scattered rows, it's fewer than 1 in 25. More than 1 in 4
-  hatched squares do. These are averages over 100 glaciers, for eight ways of planting up to 30
-  stakes, and one glacier can be worse.
+- The shading is an estimate, and calm ice isn't safe ice. The figures are under "How far to trust
+  calm ice".
 - Stakes pay. A simple computer player wins about half of its seasons with them, and few by probing
   or luck alone. The test plays 20 glaciers.
 - The screen gives nothing else away. The same keys, on two glaciers that differ under the snow, give

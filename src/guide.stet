@@ -57,7 +57,8 @@ fn basics() {
         + "10 or more). Ice cracks where it stretches by 5 or more in any direction, and the "
         + "crevasses run across the stretch, as the hatching does. One row can't feel a sideways "
         + "pull, so plant several, about three squares apart. The shading is only an estimate: "
-        + "calm ice can still hide a crevasse. Aim a row at a square to have its shading named.",
+        + "calm ice can still hide a crevasse. Calm ice beyond the outermost stakes is several "
+        + "times riskier than calm ice among them. Aim a row at a square to have its shading named.",
     )
     ui.column(() => {
       paragraph(
