@@ -80,6 +80,28 @@ test "sleeping asks first, except at the hut" {
   expect screen_after("lzyz").contains("Give up?")
 }
 
+test "z asks before sleeping the whole day away, and only y does it" {
+  var state = on(Glacier.new(3))
+  before = copy state.season
+  asked = press(edit state, each("z", "rz"))
+  expect asked.contains("Day 1 of 5  06:00") and asked.contains("Sleep the whole day away?")
+  expect press(edit state, "z") == asked
+  expect press(edit state, each("n", "\x1b")).contains("p plan a route") and state.season == before
+
+  expect press(edit state, "zy").contains("Day 2 of 5  06:00")
+  expect press(edit state, "rz").contains("Sleep the whole day away?")
+}
+
+test "later in the day, z at the hut sleeps at once" {
+  var state = on(Glacier.new(3))
+  expect press(edit state, each("kjz", "rkk z")).contains("Day 2 of 5  06:00")
+}
+
+test "at dawn, a night out and day 5 still have their own questions" {
+  expect screen_after("lzyz").contains("Give up?")
+  expect screen_after("{"lhz".repeat(4)}z").contains("Stopping now ends the season. Give up?")
+}
+
 test "a small terminal is told what's needed, and a large one has the game in its middle" {
   expect screen_after("", size: each((79, 24), (80, 23))).contains("at least 80 by 24")
   expect screen_after("", size: (90, 30)).lines()[3].starts_with("     Day 1")
