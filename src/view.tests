@@ -102,6 +102,25 @@ test "at dawn, a night out and day 5 still have their own questions" {
   expect screen_after("{"lhz".repeat(4)}z").contains("Stopping now ends the season. Give up?")
 }
 
+test "no key, however often it's pressed, passes a day that hasn't been used" {
+  set_time_limit(120s)
+  var start = on_channel(90), session = ui.Session.new((80, 24))
+  days_gone = each("", "lh".repeat(84), "lhz".repeat(3), "lhz".repeat(4), "lzy", "rll rz ")
+  _ = press(edit start, days_gone + each("", "r", "p", "?", "v"))
+  _ = render(edit session, edit start)
+  for event in session.active_events() {
+    var state = copy start, after = ui.Session.new((80, 24))
+    for _ in 0..3 {
+      before = copy state.season
+      after.send_event(event)
+      _ = render(edit after, edit state)
+      if before.time == day.dawn {
+        expect state.season.today == before.today and state.season.ending is none
+      }
+    }
+  }
+}
+
 test "a small terminal is told what's needed, and a large one has the game in its middle" {
   expect screen_after("", size: each((79, 24), (80, 23))).contains("at least 80 by 24")
   expect screen_after("", size: (90, 30)).lines()[3].starts_with("     Day 1")
