@@ -44,6 +44,9 @@
   the hut, if the status line's minutes to it still fit by 20:00, even as an estimate, the refusal says
   that there's still light to walk. Otherwise it advises `z`.
 - One night may be spent away from the hut. A second ends the season.
+- `z` asks first before a night out, on day 5, and at the hut at 06:00, where it asks whether to sleep
+  the whole day away. Only `y` sleeps, and `n` or Escape goes back to the map with the season as it was.
+  Later in the day at the hut, it sleeps at once.
 - There are 30 stakes, and the rope reaches 12 squares. A row has five, two squares apart. It leaves
   out holes, and squares that aren't ice, are out of reach, or have already had a stake. Those cost
   no stake and no time.

@@ -37,7 +37,7 @@ not which ice stretches.
 | Space, `c` | in the planner, walk the route's proven steps, or its calm ones too | 5 min a step |
 | `o` | in the planner, walk the whole route, probing each calm or lapsed step first | 5 min a step, 1 hour a probe |
 | `e` | service the instrument that you're at | 1 hour |
-| `z` | sleep, and read the stakes at dawn | |
+| `z` | sleep, and read the stakes at dawn. It asks first at 06:00, away from the hut, and on day 5 | |
 | `v` | watch the stakes drift again | |
 | `?`, `q` | the guide, and quit | |
 

@@ -1,5 +1,6 @@
 // A season, and the state of the interface around it.
 import ./chart
+import ./day
 import ./game { Event, Game, Refusal }
 import ./glacier { Glacier }
 import ./grid { Direction, Grid, Spot, grid_of }
@@ -101,9 +102,9 @@ pub fn App.back_to_map(edit self) {
   @message = journal.of_place(@season)
 }
 
-// Asks first if the night would use up the bivouac or end the season.
+// Asks first if the night would use up a whole day or the bivouac, or end the season.
 pub fn App.turn_in(edit self) {
-  if @season.is_at_hut() and @season.ending_tonight() is none {
+  if @season.time > day.dawn and @season.is_at_hut() and @season.ending_tonight() is none {
     @sleep()
   } else {
     @mode = :confirming_sleep

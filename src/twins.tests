@@ -177,6 +177,6 @@ test "the twins can be told apart once the season is over" {
   var rng = random.new(0)
   truth = original(0)
   var one = World.new(truth), other = World.new(disguised(truth, edit rng))
-  expect one.screen_after("zzzzz") == other.screen_after("zzzzz")
+  expect one.screen_after("zyzyzyzyz") == other.screen_after("zyzyzyzyz")
   expect one.screen_after("y") != other.screen_after("y")
 }

@@ -198,6 +198,7 @@ fn is_dismissed() -> Bool {
 
 fn sleep_question(season: Game) -> Text {
   if season.ending_tonight() is not none { return "Stopping now ends the season. Give up?" }
+  if season.is_at_hut() { return "It's only dawn. Sleep the whole day away?" }
   "Sleep out on the ice? You have fuel for only one such night."
 }
 

@@ -72,8 +72,8 @@ test "a fall frays the rope, and another ends the season" {
   expect screen_after("lllljl", depth: 20).contains("flown out, 0 of 1 serviced")
 }
 
-test "sleeping asks first, except at the hut" {
-  expect screen_after("z").contains("Day 2")
+test "sleeping asks first, except at the hut after dawn" {
+  expect screen_after("lhz").contains("Day 2")
   expect screen_after("lz").contains("Sleep out on the ice?")
   expect screen_after("lzn").contains("Day 1")
   expect screen_after("lzy").contains("Bivouac used")
@@ -470,7 +470,7 @@ test "aiming at a stake that hasn't been read says that it will be, and names no
 
 test "on day 5, planting and aiming say that the season ends before a stake can be read" {
   var state = on(Glacier.new(3))
-  expect message_on(press(edit state, "zzzzr"))
+  expect message_on(press(edit state, "zyzyzyzyr"))
     .ends_with("the season ends before a stake that's planted today can be read.")
 
   planted = press(edit state, "kk ")
@@ -483,7 +483,7 @@ test "on day 5, planting and aiming say that the season ends before a stake can 
 
 test "a stake that's planted on day 4 is still read" {
   var state = on(Glacier.new(3))
-  expect message_on(press(edit state, "zzzrkk ")) == "You plant 5 stakes, to be read at dawn."
+  expect message_on(press(edit state, "zyzyzyrkk ")) == "You plant 5 stakes, to be read at dawn."
   expect message_on(press(edit state, "kj")) == "This stake will be read at dawn."
   expect message_on(press(edit state, "z rkk")).starts_with("A stake here moved")
 }
