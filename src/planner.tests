@@ -423,3 +423,10 @@ test "whatever stops before a calm or lapsed step advises a probe just when that
   // Each key has given both kinds of advice, except that c doesn't stop on calm ice.
   expect advice.size == if is_calm { 4 } else { 6 }
 }
+
+test "o gives the reading of the bridge that it arrives on" {
+  play = after("{surveyed}kkkkkwsdlpkkkkkkkkko")
+  expect play.screen[0].starts_with("Day 2 of 5  11:05") and play.square(0, 9) == "@ "
+  expect play.message()
+    == "45 cm of snow, and then air: a crevasse. The bridge will hold until 12:00."
+}
