@@ -430,3 +430,28 @@ test "o gives the reading of the bridge that it arrives on" {
   expect play.message()
     == "45 cm of snow, and then air: a crevasse. The bridge will hold until 12:00."
 }
+
+test "wherever o arrives, it gives the square's reading if it has just probed it, and no other" {
+  set_time_limit(120s)
+  var arrivals = Set<Bool>()
+  for keys in [surveyed, "{surveyed}kkkkkwsdl", "{surveyed}kkkkkwsdlhlhlhlhlhlh", thaw] {
+    start = after(keys).state
+    for goal in grid.spots {
+      var state = copy start
+      state.probe_route(goal)
+      season = state.season
+      if season.position != goal or goal == start.season.position { continue }
+      if season.probed.get(goal) is some(found) and not start.season.probed.has(goal) {
+        // Aiming at the square gives its reading in the usual words, as it stands now.
+        notes = journal.of_square(season, goal, none) else panic("a probed square has notes")
+        expect state.message.starts_with("{found.depth} cm of snow")
+          and notes.ends_with(state.message)
+        arrivals.add(found.is_bridge)
+      } else {
+        expect state.message == journal.of_place(season)
+      }
+    }
+  }
+
+  expect arrivals.size == 2  // It has arrived on a bridge, and on solid ice.
+}
