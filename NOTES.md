@@ -1,6 +1,9 @@
 # Notes
 
 ## Open questions
+- Should `o` also give the reading underfoot when it stops early? It can probe a bridge, step onto it and
+  then stop before the next step. The ticket asks for the reading on arrival, and a stop's message and a
+  reading don't always fit the two lines together, so it gives just the stop. Aiming (`r`) gives the reading.
 - Should "Press e to service it" change after 19:00? Reaching an instrument says so even when there
   isn't the light. The ticket on advice near dusk doesn't name it, and the refusal costs no time and
   gives the right advice, so it's unchanged.
@@ -101,6 +104,8 @@
 - `o` takes a step only if it's proven when it really begins, so it never falls. It stops short of a
   probed bridge that won't hold by then, and keeps the reading. It stops before a footprint that has
   lapsed by then, even on calm ice, says so, and doesn't probe it. The season's end stops it too.
+- When `o` arrives on a square that it has just probed, bridge or solid, the message gives that reading,
+  with a bridge's outlook as of the arrival.
 - A stop before a calm or lapsed step, by Space, `c` or `o`, advises a probe only if the probe and the
   step would both finish by 20:00. Otherwise it says that there isn't the light to probe it and go on.
 - A season isn't saved. The next glacier is the one with the next seed.

@@ -49,7 +49,8 @@ the fewest steps. The rest are proven (`→=`). It crosses no other ice, which i
 If a route has calm or lapsed steps, the planner also says when `o` would arrive, or that there isn't
 the light to probe it all. Probing makes the later steps later, so `o` stops short of a bridge that won't
 hold by then, and before a footprint that was drawn as proven but has lapsed meanwhile. If your own
-notes and footprints already show such a stop, the planner gives its time in place of the arrival.
+notes and footprints already show such a stop, the planner gives its time in place of the arrival. When `o`
+arrives on a square that it has just probed, it gives that reading.
 
 ## How far to trust calm ice
 Calm ice beyond the outermost stakes looks the same as calm ice among them, but with rows three squares

@@ -93,7 +93,7 @@ pub fn App.probe_route(edit self, cursor: Spot) {
   @mode = :playing
   @message = match routes.probe_along(edit @season, route) {
     some(next) => journal.of_probing_stop(@season, next)
-    none => journal.of_place(@season)
+    none => journal.of_probing_end(@season, route[route.size - 1])
   }
 }
 

@@ -99,6 +99,15 @@ pub fn of_stop(season: Game, next: Step) -> Text {
   stop_before(next, "is {next.footing.name}", season.time)
 }
 
+// The surveyor's mark hides the square underfoot, so this gives the reading if it was just probed.
+pub fn of_probing_end(season: Game, last: Step) -> Text {
+  if last.footing is not :proven and season.probed.get(last.onto) is some(found) {
+    return of_snow(found, season.time)
+  }
+
+  of_place(season)
+}
+
 // Probing along a route stops before a probed bridge that's too thin, or else a lapsed footprint.
 pub fn of_probing_stop(season: Game, next: Step) -> Text {
   if season.probed.get(next.onto) is some(found) { return of_refusal(season, :too_thin(found)) }

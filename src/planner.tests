@@ -153,6 +153,17 @@ fn Play.is_as_after(self, keys: Str) -> Bool {
   @state.season == by_hand.state.season and @screen == by_hand.screen
 }
 
+// The same, except that the message still gives the last probe's reading, which a step by hand
+// clears.
+fn Play.is_as_after_probe(self, keys: Str, step: Str) -> Bool {
+  var by_hand = after(keys)
+  reading = by_hand.message()
+  by_hand.press(step)
+  by_hand.state.message = reading
+  by_hand.press("")
+  @state.season == by_hand.state.season and @screen == by_hand.screen
+}
+
 test "Space or c walks a proven route to its end" {
   key = each(" ", "c")
   home = after("{morning}p{key}")
@@ -290,7 +301,7 @@ test "o probes nothing on a proven route" {
 test "o probes before each calm step, and before no other" {
   expect after("{surveyed}j").clock() == "06:30"
   near = after("{surveyed}jpkkkkkkklo")
-  expect near.clock() == "09:50" and near.is_as_after("{surveyed}jkwkwkwk")
+  expect near.clock() == "09:50" and near.is_as_after_probe("{surveyed}jkwkwkw", "k")
 
   far = after("{surveyed}p\t\t\to")
   expect far.clock() == "16:15" and far.message().starts_with("You've reached the seismometer")
@@ -312,7 +323,7 @@ test "o does nothing if there isn't the light to probe it all" {
   var play = after("{thaw}po")
   expect play.state.mode is :planning(_) and play.is_as_after("{thaw}p")
   play.press("llkkkko")
-  expect play.clock() == "14:50" and play.is_as_after("{thaw}sjsj")
+  expect play.clock() == "14:50" and play.is_as_after_probe("{thaw}sjs", "j")
 }
 
 test "o stops short of a bridge that won't hold, and keeps the reading" {
@@ -429,6 +440,14 @@ test "o gives the reading of the bridge that it arrives on" {
   expect play.screen[0].starts_with("Day 2 of 5  11:05") and play.square(0, 9) == "@ "
   expect play.message()
     == "45 cm of snow, and then air: a crevasse. The bridge will hold until 12:00."
+}
+
+test "o doesn't say that a bridge will hold until an hour that came as it stepped on" {
+  var play = Play { state: App { ..App.new(3), season: Game.new(channel(45)) } }
+  play.state.strains = grid_of(_ => some(Strain.calm))
+  play.press("{"lh".repeat(28)}lllpllllo")
+  expect play.clock() == "12:00" and play.state.season.position == column(4)
+  expect play.message().ends_with("The bridge holds only before 12:00.")
 }
 
 test "wherever o arrives, it gives the square's reading if it has just probed it, and no other" {
