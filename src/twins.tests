@@ -10,6 +10,7 @@ import ./game { Game }
 import ./glacier { Glacier, Site }
 import ./grid { Direction, Spot, grid_of }
 import ./routes { Footing }
+import ./samples { channel }
 import ./snow { Depth }
 import ./view
 
@@ -171,6 +172,21 @@ test "no screen gives away what the surveyor hasn't found out" {
   for seed in 0..12 { play_both(u32(seed), edit seen) }
   expect seen.hidden_bridges.size == 4 and seen.probed_bridges > 0 and seen.falls > 0
   expect seen.planned.size == 3 and seen.route_probes > 0
+}
+
+test "a warning is the same whether or not the way home would really hold" {
+  // The bridge in column 4 is crossed at 12:15. One will fail at 13:00, and the other never.
+  crossed = "{"lh".repeat(36)}llllzyll"
+  (keys, warning) = each(
+    ("zz", "whole day away"),
+    ("{crossed}{"lh".repeat(35)}p", "stop short at 13:05"),
+    ("{crossed}{"lh".repeat(78)}d", "still light to walk"),
+    ("{crossed}{"lh".repeat(78)}p ", "the light to probe"),
+  )
+
+  var twins = Twins { one: World.new(channel(55)), other: World.new(channel(90)) }
+  twins.press(keys)
+  expect twins.one.screen_after("").any(line => line.any(run => run.text.contains(warning)))
 }
 
 test "the twins can be told apart once the season is over" {
