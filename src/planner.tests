@@ -1,14 +1,12 @@
 // Plans and follows routes by the keys, mostly on glacier 3.
-import extra/term_ui as ui
-import ./app { App }
 import ./game { Game }
 import ./glacier { Glacier }
 import ./grid { Direction, grid_of }
 import ./journal
 import ./notebook { Strain }
+import ./play { Play, on, on_channel, on_glacier_3 }
 import ./routes { Footing, Step }
 import ./samples { channel, column }
-import ./view
 
 // Five steps out, at 06:25.
 const morning = "kkkll"
@@ -23,64 +21,36 @@ const surveyed = "rkk kkk kkk rz kkklk"
 const early_thaw = "kkkllkkwadkwahlhlhlhl"
 
 // The same eight steps on day 2, when the footprint beside the hut is proven until 15:00.
-const second_thaw = "{"kj".repeat(49)}z{thaw}"
+fn second_thaw() -> Play {
+  var play = on_glacier_3()
+  play.pace("kj", until: "14:10")
+  play.after("z{thaw}")
+}
 
 const no_light = "there isn't the light to probe it all"
 
-type Play { state: App, screen: List<Text> = [] }
-
-fn after(keys: Str) -> Play {
-  var play = Play { state: App.new(3) }
-  play.press(keys)
-  play
-}
-
-fn Play.press(edit self, keys: Str) {
-  var session = ui.Session.new((80, 24))
-  session.send_keys(keys, uses_alt: false)
-  text = session
-    .render((edit provider) => with ui.View = edit provider { view.show(edit @state) })
-    .text()
-  expect not text.contains("…")
-  @screen = text.lines().map(line => "{line}")
-}
-
-fn Play.message(self) -> Text { @screen[20..22].join(" ").trim() }
-
-fn Play.clock(self) -> Text { @screen[0].words().list()[4] }
-
-// How many times this is on the map.
-fn Play.count(self, text: Str) -> Int { @screen[1..18].sum(line => line.count(text)) }
-
-// The two characters of the square that's this far east and north of the hut.
-fn Play.square(self, east: Int, north: Int) -> Text {
-  hut = @state.season.hut()
-  line = @screen[1 + hut.y - north].pad_end(80).char_list()
-  "{line[2 * (hut.x + east)]}{line[2 * (hut.x + east) + 1]}"
-}
-
 test "the planner opens on the hut, and draws the way there" {
-  play = after("{morning}p")
+  play = on_glacier_3("{morning}p")
   expect play.message() == "To the hut: 5 steps, all proven, arriving at 06:50."
   expect [(2, 3), (1, 3), (0, 3), (0, 2), (0, 1), (0, 0)].map(((x, y)) => play.square(x, y))
     == ["@ ", "←=", "←=", "↓=", "↓=", "[="]
 }
 
 test "planning changes nothing, and p or Escape closes it" {
-  var play = after(morning)
+  var play = on_glacier_3(morning)
   before = copy play
   play.press("phjkl\t\x1b[Awrzge{each("p", "\x1b")}")
-  expect play.state.season == before.state.season and play.screen == before.screen
+  expect play.state.season == before.state.season and play.looks_like(before)
 }
 
 test "the arrows and hjkl move the cursor, as far as the map's edge" {
   (keys, east, north) =
     each(("kkh", -1, 2), ("\x1b[A\x1b[A\x1b[C\x1b[B", 1, 1), ("jjjjjjkkkk", 0, 2))
-  expect after("p{keys}").square(east, north) == "[]"
+  expect on_glacier_3("p{keys}").square(east, north) == "[]"
 }
 
 test "Tab cycles through the instruments and the hut" {
-  var play = after("{morning}p")
+  var play = on_glacier_3("{morning}p")
   for place in [
     "weather station", "radar", "seismometer", "calving camera", "hut", "weather station",
   ] {
@@ -93,19 +63,19 @@ test "Tab cycles through the instruments and the hut" {
 }
 
 test "the planner says when the cursor is on the surveyor" {
-  play = after("p")
+  play = on_glacier_3("p")
   expect play.message().starts_with("The cursor is on you") and play.square(0, 0) == "[@"
 }
 
 test "a route over lapsed footprints counts them" {
-  play = after("{thaw}p")
-  expect play.clock() == "12:40" and play.count("↓×") + play.count("←×") == 7
+  play = on_glacier_3("{thaw}p")
+  expect play.clock() == "12:40" and play.map().count("↓×") + play.map().count("←×") == 7
   expect play.message()
     == "To the hut: 8 steps, 0 calm and 7 lapsed, arriving at 13:20, but {no_light}."
 }
 
 test "a footprint that's stepped on again is proven for longer, and the planner says how long" {
-  var play = after("{thaw}jk")
+  var play = on_glacier_3("{thaw}jk")
   expect play.clock() == "12:50" and play.square(2, 5) == "• "
   play.press("p")
   expect play.message().contains("0 calm and 6 lapsed")
@@ -117,13 +87,16 @@ test "a footprint that's stepped on again is proven for longer, and the planner 
 }
 
 test "only an unprobed footprint is said to be proven until an hour" {
-  expect after("kkspk").message() == "To this square: 1 step, all proven, arriving at 07:15."
-  expect not after("kjkp").message().contains("footprint")
-  expect after("{"kj".repeat(54)}kjpk").message().ends_with("This footprint is proven all day.")
+  expect on_glacier_3("kkspk").message() == "To this square: 1 step, all proven, arriving at 07:15."
+  expect not on_glacier_3("kjkp").message().contains("footprint")
+
+  var play = on_glacier_3()
+  play.pace("kj", until: "15:00")
+  expect play.after("kjpk").message().ends_with("This footprint is proven all day.")
 }
 
 test "a route goes around a lapsed footprint if it can" {
-  play = after("{thaw}hjplllkkkkk")
+  play = on_glacier_3("{thaw}hjplllkkkkk")
   expect play.clock() == "12:50"
   expect play.message() == "To this square: 4 steps, all proven, arriving at 13:10."
   expect [(1, 6), (2, 6), (3, 6), (3, 5), (2, 5)].map(((x, y)) => play.square(x, y))
@@ -131,7 +104,7 @@ test "a route goes around a lapsed footprint if it can" {
 }
 
 test "a probed bridge is judged for the time at which the route would reach it" {
-  var play = after("kkkllwkkwadkwadkwp")
+  var play = on_glacier_3("kkkllwkkwadkwadkwp")
   expect play.clock() == "14:45"
     and play.message().ends_with("6 lapsed, arriving at 15:30, but {no_light}.")
   play.press("pjkp")
@@ -139,61 +112,64 @@ test "a probed bridge is judged for the time at which the route would reach it" 
 }
 
 test "a route may cross calm ice, but no other that's untrodden" {
-  var play = after("{surveyed}p\t\t")
+  var play = on_glacier_3("{surveyed}p\t\t")
   expect play.clock() == "06:25" and play.message() == "There's no route to the radar."
   play.press("\t")
   expect play.message()
     == "To the seismometer: 10 steps, 9 calm and 0 lapsed, arriving at 07:15, or at 16:15 with probing."
-  expect play.count("↑.") + play.count("→.") == 9
+  expect play.map().count("↑.") + play.map().count("→.") == 9
 }
 
 // The season and the whole screen are the same as these keys would have left them.
 fn Play.is_as_after(self, keys: Str) -> Bool {
-  by_hand = after(keys)
-  @state.season == by_hand.state.season and @screen == by_hand.screen
+  by_hand = on_glacier_3(keys)
+  @state.season == by_hand.state.season and @looks_like(by_hand)
 }
 
 // The same, except that the message still gives the last probe's reading, which a step by hand
 // clears.
 fn Play.is_as_after_probe(self, keys: Str, step: Str) -> Bool {
-  var by_hand = after(keys)
+  var by_hand = on_glacier_3(keys)
   reading = by_hand.message()
   by_hand.press(step)
   by_hand.state.message = reading
-  by_hand.press("")
-  @state.season == by_hand.state.season and @screen == by_hand.screen
+  by_hand.redraw()
+  @state.season == by_hand.state.season and @looks_like(by_hand)
 }
 
 test "Space or c walks a proven route to its end" {
   key = each(" ", "c")
-  home = after("{morning}p{key}")
+  home = on_glacier_3("{morning}p{key}")
   expect home.clock() == "06:50" and home.message().starts_with("You're at the hut")
   expect home.is_as_after("{morning}hhjjj")
 
-  around = after("{thaw}hjplllkkkkk{key}")
+  around = on_glacier_3("{thaw}hjplllkkkkk{key}")
   expect around.clock() == "13:10" and around.is_as_after("{thaw}hjkllj")
 }
 
 test "neither Space nor c takes a lapsed step" {
-  var play = after("{thaw}p")
+  var play = on_glacier_3("{thaw}p")
   for keys in [" ", "pc"] {
     play.press(keys)
-    expect play.state.mode is :playing and play.state.season == after(thaw).state.season
+    expect play.state.mode is :playing and play.state.season == on_glacier_3(thaw).state.season
     expect play.message() == "You stop. The next step, south, is lapsed. Probe it, or chance it."
   }
 }
 
 test "a walk stops where a footprint has lapsed on the way" {
+  var waited = on_glacier_3()
+  waited.pace("kj", until: "11:10")
+  waited.press("kkklhlhl")
+
   // It's 11:50, so there's time for two of the three footprints.
-  waited = "{"kj".repeat(31)}kkklhlhl"
-  play = after("{waited}p ")
-  expect play.clock() == "12:00" and play.state.season == after("{waited}hj").state.season
+  play = waited.after("p ")
+  expect play.clock() == "12:00" and play.state.season == waited.after("hj").state.season
   expect play.message().contains("The next step, south, is lapsed.")
 }
 
 test "Space takes no calm step, and c does" {
-  var play = after("{surveyed}p\t\t\t ")
-  expect play.state.mode is :playing and play.state.season == after(surveyed).state.season
+  var play = on_glacier_3("{surveyed}p\t\t\t ")
+  expect play.state.mode is :playing and play.state.season == on_glacier_3(surveyed).state.season
   expect play.message() == "You stop. The next step, north, is calm. Probe it, or chance it."
   play.press("pkkkkkkklc")
   expect play.clock() == "06:40" and play.is_as_after("{surveyed}kkk")
@@ -201,12 +177,12 @@ test "Space takes no calm step, and c does" {
 
 test "a calm step can end in a fall" {
   start = "{surveyed}kkkkkwsdlwsd"
-  var play = after("{start}pkkkkkkkkk")
+  var play = on_glacier_3("{start}pkkkkkkkkk")
   expect play.clock() == "12:55" and play.message().contains("2 steps, 2 calm and 0 lapsed")
   expect play.square(1, 9) == "←." and play.square(0, 9) == "[."
   play.press("c")
   expect play.clock() == "15:00" and play.message().contains("It was a bridge, 45 cm thick")
-  expect play.square(1, 9) == "@ " and play.screen[19].contains("Rope frayed")
+  expect play.square(1, 9) == "@ " and play.status().contains("Rope frayed")
   expect play.is_as_after("{start}hh")
 
   // The hole is no longer calm ice.
@@ -216,21 +192,18 @@ test "a calm step can end in a fall" {
 
 test "with no route, or the cursor on the surveyor, Space, c and o do nothing" {
   keys = each("p", "pk", "p\t", "{morning}pkkkll", "kkkllwkkwadkwadkwjkp")
-  play = after("{keys}{each(" ", "c", "o")}")
+  play = on_glacier_3("{keys}{each(" ", "c", "o")}")
   expect play.state.mode is :planning(_) and play.is_as_after(keys)
 }
 
 test "arriving at an instrument says so" {
-  var play = Play { state: App { ..App.new(3), season: Game.new(channel(90)) } }
-  play.press("lllllhhhhhp\t ")
+  play = on_channel("lllllhhhhhp\t ", depth: 90)
   expect play.clock() == "07:20" and play.message().starts_with("You've reached the radar")
 }
 
 test "a route that passes through the hut ends there once the work is done" {
   // The hut is moved onto the ice, with footprints on both sides of it.
-  truth = Glacier { ..channel(90), hut: column(2) }
-  var play = Play { state: App { ..App.new(3), season: Game.new(truth) } }
-  play.press("hlllllep")
+  var play = on(Glacier { ..channel(90), hut: column(2) }, "hlllllep")
   play.press("h{each(" ", "o")}")
   expect play.state.season.is_at_hut() and play.message().starts_with("Home safe on day 1")
 }
@@ -255,11 +228,11 @@ test "the arrival with probing is an hour later for each calm or lapsed step, up
     ),
   )
 
-  expect after(keys).message().cut_text(": ").1 == expected
+  expect on_glacier_3(keys).message().cut_text(": ").1 == expected
 }
 
 test "the planner's message fits its two lines, however many steps there are of each kind" {
-  var play = after("kkj")
+  var play = on_glacier_3("kkj")
   footprint = play.state.season.tracks.keys()[1]
   goal = each(footprint, play.state.season.sites()[0].spot)
   counts = each((10, 100, 10), (10, 10, 100), (140, 10, 10), (100, 1, 1), (30, 10, 0))
@@ -274,13 +247,13 @@ test "the planner's message fits its two lines, however many steps there are of 
 
   // The map has the same two lines for its message.
   play.state.message = journal.of_plan(play.state.season, goal, route)
-  play.press("")
+  play.redraw()
   expect play.message() == play.state.message
   expect play.message().contains("This footprint") == (goal == footprint)
 }
 
 test "the planner's message fits when probing would stop short, too" {
-  var play = after("kkj")
+  var play = on_glacier_3("kkj")
   footprint = play.state.season.tracks.keys()[1]
   step = Step { direction: :north, onto: footprint, footing: :proven }
   (calm, lapsed, proven) = each((1, 10, 10), (10, 1, 10), (1, 1, 100))
@@ -288,39 +261,39 @@ test "the planner's message fits when probing would stop short, too" {
     + List.filled(lapsed, Step { ..step, footing: :lapsed })
     + List.filled(proven, step)
   play.state.message = journal.of_plan(play.state.season, footprint, route)
-  play.press("")
+  play.redraw()
   expect play.message() == play.state.message and play.message().contains("would stop short")
 }
 
 test "o probes nothing on a proven route" {
-  play = after("{morning}po")
+  play = on_glacier_3("{morning}po")
   expect play.clock() == "06:50" and play.message().starts_with("You're at the hut")
   expect play.state.season.probed.is_empty() and play.is_as_after("{morning}hhjjj")
 }
 
 test "o probes before each calm step, and before no other" {
-  expect after("{surveyed}j").clock() == "06:30"
-  near = after("{surveyed}jpkkkkkkklo")
+  expect on_glacier_3("{surveyed}j").clock() == "06:30"
+  near = on_glacier_3("{surveyed}jpkkkkkkklo")
   expect near.clock() == "09:50" and near.is_as_after_probe("{surveyed}jkwkwkw", "k")
 
-  far = after("{surveyed}p\t\t\to")
+  far = on_glacier_3("{surveyed}p\t\t\to")
   expect far.clock() == "16:15" and far.message().starts_with("You've reached the seismometer")
   expect far.state.season.probed.size == 9
 }
 
 test "o probes lapsed steps, crosses a bridge that holds, and may arrive at 20:00" {
   // The second probe ends at 14:25.
-  found = after("{early_thaw}sjs")
-  expect after(early_thaw).clock() == "12:20" and found.clock() == "14:25"
+  found = on_glacier_3("{early_thaw}sjs")
+  expect on_glacier_3(early_thaw).clock() == "12:20" and found.clock() == "14:25"
   expect found.message().starts_with("70 cm of snow, and then air")
 
-  play = after("{early_thaw}po")
+  play = on_glacier_3("{early_thaw}po")
   expect play.clock() == "20:00" and play.message().starts_with("You're at the hut")
   expect play.is_as_after("{early_thaw}sjsjsjahahsjsjj")
 }
 
 test "o does nothing if there isn't the light to probe it all" {
-  var play = after("{thaw}po")
+  var play = on_glacier_3("{thaw}po")
   expect play.state.mode is :planning(_) and play.is_as_after("{thaw}p")
   play.press("llkkkko")
   expect play.clock() == "14:50" and play.is_as_after_probe("{thaw}sjs", "j")
@@ -328,15 +301,15 @@ test "o does nothing if there isn't the light to probe it all" {
 
 test "o stops short of a bridge that won't hold, and keeps the reading" {
   start = "{surveyed}kkkkkwsdlwsd"
-  play = after("{start}pkkkkkkkkko")
+  play = on_glacier_3("{start}pkkkkkkkkko")
   expect play.clock() == "15:00" and play.message().starts_with("You stop short. 45 cm")
   expect play.square(1, 9) == "@ " and play.square(0, 9) == "45"
-  expect play.screen[19].contains("Rope sound") and play.is_as_after("{start}ahah")
+  expect play.status().contains("Rope sound") and play.is_as_after("{start}ahah")
 }
 
 test "o judges a bridge for when the probe ends" {
   start = "{surveyed}kkkkkwsdlwh"
-  var play = after("{start}pkkkkkkkkk")
+  var play = on_glacier_3("{start}pkkkkkkkkk")
   expect play.clock() == "11:00"
   expect play.message()
     == "To this square: 1 step, 1 calm and 0 lapsed, arriving at 11:05, or at 12:05 with probing."
@@ -355,31 +328,32 @@ test "o stops before a step that was drawn as proven, if the probing has made it
     ),
   )
 
-  var play = Play { state: App { ..App.new(3), season: Game.new(channel(55)) } }
-  play.press("{"lh".repeat(36)}llllzyl{probe}l")
-  while play.clock() != "12:00" { play.press("lh") }
+  var play = on_channel(depth: 55)
+  play.pace("lh", until: "12:00")
+  play.press("llllzyl{probe}l")
+  play.pace("lh", until: "12:00")
   play.press("p")
   expect [play.square(5, 0), play.square(4, 0)] == ["←×", "←="]
   play.press("o")
   expect play.clock() == "13:05" and play.message() == expected
-  expect play.state.season.position == column(5) and play.screen[19].contains("Rope sound")
+  expect play.state.season.position == column(5) and play.status().contains("Rope sound")
 }
 
 test "the planner says when probing would stop short of a footprint that lapses on the way" {
-  var play = after("{second_thaw}p")
+  var play = second_thaw().after("p")
   expect play.message()
     == "To the hut: 8 steps, 0 calm and 6 lapsed, arriving at 13:20, "
       + "but probing would stop short at 19:10."
   play.press("o")
   expect play.clock() == "19:10" and play.message().contains("The next step, south, has lapsed")
 
-  expect after("kadkadkawllsdkzykkwadkwadkwajjpllkkkk").message()
+  expect on_glacier_3("kadkadkawllsdkzykkwadkwadkwajjpllkkkk").message()
     == "To this square: 2 steps, 0 calm and 1 lapsed, arriving at 14:40, "
       + "but probing would stop short at 15:35. This footprint is proven until 15:00 each day."
 }
 
 test "the planner says when probing would stop short of a bridge that's already been probed" {
-  var play = after("kkklwklwslslwlwp")
+  var play = on_glacier_3("kkklwklwslslwlwp")
   expect play.message()
     == "To the hut: 9 steps, 0 calm and 6 lapsed, arriving at 13:30, "
       + "but probing would stop short at 14:55."
@@ -389,14 +363,20 @@ test "the planner says when probing would stop short of a bridge that's already 
 
 test "a stop advises a probe only if there's the light for it and the step" {
   too_late = "and there isn't the light to probe it and go on."
-  (keys, clock, expected) = each(
-    ("kkk{"lh".repeat(76)}p ", "18:55", "is lapsed. Probe it, or chance it."),
-    ("kk{"kj".repeat(77)}p ", "19:00", "is lapsed, {too_late}"),
-    ("{second_thaw}po", "19:10", "has lapsed while you probed, {too_late}"),
+  (way_out, pacing, clock, expected) = each(
+    ("kkk", "lh", "18:55", "is lapsed. Probe it, or chance it."),
+    ("kk", "kj", "19:00", "is lapsed, {too_late}"),
   )
 
-  play = after(keys)
+  var play = on_glacier_3(way_out)
+  play.pace(pacing, until: clock)
+  play.press("p ")
   expect play.clock() == clock and play.message() == "You stop. The next step, south, {expected}"
+
+  probed = second_thaw().after("po")
+  expect probed.clock() == "19:10"
+  expect probed.message()
+    == "You stop. The next step, south, has lapsed while you probed, {too_late}"
 }
 
 // Whether a probe and then a step this way would both be made, by hand.
@@ -411,16 +391,17 @@ test "whatever stops before a calm or lapsed step advises a probe just when that
 
   // The way home has five footprints from the morning, and then one that's proven until 15:00. A
   // stake takes the clock off the five-minute marks.
-  var start = Play { state: App { ..App.new(3), season: Game.new(channel(90)) } }
-  start.press("{"lh".repeat(49)}z{each("", "rhhh r")}llllllll{"lh".repeat(38)}")
+  var start = on_channel(depth: 90)
+  start.pace("lh", until: "14:10")
+  start.press("z{each("", "rhhh r")}llllllll")
+  start.pace("lh", until: "13:00")
   is_calm = each(false, true)
   if is_calm { start.state.strains = grid_of(_ => some(Strain.calm)) }
 
   var advice = Set<(Str, Bool)>()
-  for step in "lh".repeat(42).chars {
+  for step in start.steps_until_dusk() {
     for key in [" ", "c", "o"] {
-      var play = copy start
-      play.press("p{key}")
+      play = start.after("p{key}")
       if not play.message().starts_with("You stop. The next step, west,") { continue }
       can_probe = can_probe_and_go_on(play.state.season, :west)
       expect play.message().contains("Probe it") == can_probe
@@ -428,7 +409,7 @@ test "whatever stops before a calm or lapsed step advises a probe just when that
       advice.add((key, can_probe))
     }
 
-    start.press("{step}")
+    start.press(step)
   }
 
   // Each key has given both kinds of advice, except that c doesn't stop on calm ice.
@@ -436,16 +417,17 @@ test "whatever stops before a calm or lapsed step advises a probe just when that
 }
 
 test "o gives the reading of the bridge that it arrives on" {
-  play = after("{surveyed}kkkkkwsdlpkkkkkkkkko")
-  expect play.screen[0].starts_with("Day 2 of 5  11:05") and play.square(0, 9) == "@ "
+  play = on_glacier_3("{surveyed}kkkkkwsdlpkkkkkkkkko")
+  expect play.header().starts_with("Day 2 of 5  11:05") and play.square(0, 9) == "@ "
   expect play.message()
     == "45 cm of snow, and then air: a crevasse. The bridge will hold until 12:00."
 }
 
 test "o doesn't say that a bridge will hold until an hour that came as it stepped on" {
-  var play = Play { state: App { ..App.new(3), season: Game.new(channel(45)) } }
+  var play = on_channel(depth: 45)
   play.state.strains = grid_of(_ => some(Strain.calm))
-  play.press("{"lh".repeat(28)}lllpllllo")
+  play.pace("lh", until: "10:40")
+  play.press("lllpllllo")
   expect play.clock() == "12:00" and play.state.season.position == column(4)
   expect play.message().ends_with("The bridge holds only before 12:00.")
 }
@@ -454,7 +436,7 @@ test "wherever o arrives, it gives the square's reading if it has just probed it
   set_time_limit(120s)
   var arrivals = Set<Bool>()
   for keys in [surveyed, "{surveyed}kkkkkwsdl", "{surveyed}kkkkkwsdlhlhlhlhlhlh", thaw] {
-    start = after(keys).state
+    start = on_glacier_3(keys).state
     for goal in grid.spots {
       var state = copy start
       state.probe_route(goal)
