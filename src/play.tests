@@ -1,7 +1,7 @@
 // Plays the game by its keys, with no terminal, and reads the screen back. Every test of the screen
 // uses these helpers.
 import extra/term_ui as ui
-import extra/tui { Color, Frame }
+import extra/tui { Color, Event, Frame }
 import ./app { App }
 import ./day { Time }
 import ./game { Game }
@@ -43,6 +43,17 @@ pub fn Play.press(edit self, keys: Str) {
   @redraw()
 }
 
+pub fn Play.send(edit self, event: Event) {
+  @session.send_event(event)
+  @redraw()
+}
+
+// Lets real time pass, which only the time-lapse notices.
+pub fn Play.wait(edit self, time: Duration) {
+  @session.advance(time)
+  @redraw()
+}
+
 // What these keys would lead to. This play stays as it is.
 pub fn Play.after(self, keys: Str) -> Play {
   var next = copy self
@@ -51,7 +62,7 @@ pub fn Play.after(self, keys: Str) -> Play {
 }
 
 // The time of day that the screen shows like this, as in "15:00".
-pub fn time_of(clock: Str) -> Time {
+fn time_of(clock: Str) -> Time {
   [hours, minutes] = clock.split(':').filter_map(part => part.to_int()) else panic("it's no time")
   Time(60 * hours + minutes)
 }
@@ -118,6 +129,9 @@ pub fn Play.square(self, east: Int, north: Int) -> Text {
 }
 
 pub fn Play.status(self) -> Text { lines_on(@screen, status_line, 1)[0] }
+
+// How many stakes the status line says are on the sledge.
+pub fn Play.stakes(self) -> Int? { @status().trim_prefix("Stakes ").cut(' ').0.to_int() }
 
 pub fn Play.message(self) -> Text { message_on(@screen) }
 
