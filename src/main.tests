@@ -4,6 +4,8 @@ import system { FakeEnv, FakeLog, FakeStdin, FakeStdout }
 import unix { FakeTerminal }
 import extra/tui { Frame, Pane, Run }
 import ./glacier { Glacier }
+import ./grid { Spot }
+import ./play { legend_on, map_on, message_on, square_on }
 
 with Env = FakeEnv.new(),
   Log = FakeLog.new(),
@@ -86,11 +88,9 @@ test "a terminal with 256 colors gets them" {
 // Three rows of stakes, two, five and eight squares north of the hut, on the morning after.
 const three_rows = " rkk kkk kkk rz "
 
-// The two characters of the square that's this far east and north of glacier 3's hut.
-fn square_on(screen: Frame, east: Int, north: Int) -> Text {
-  hut = Glacier.new(3).hut
-  line = screen.text().lines()[1 + hut.y - north].char_list()
-  "{line[2 * (hut.x + east)]}{line[2 * (hut.x + east) + 1]}"
+// The square that's this far east and north of glacier 3's hut.
+fn from_hut(east: Int, north: Int) -> Spot {
+  Glacier.new(3).hut.offset(east, -north) else panic("it's off the map")
 }
 
 // A terminal that's drawn on without colors, for either reason.
@@ -103,12 +103,13 @@ fn colorless_term() -> Str {
 test "without colors, stakes on stretching, calm and unsure ice look different" {
   screen = screen_on(colorless_term(), three_rows)
   expect screen.runs().all(line => line.all(run => run.style.background == :usual))
-  expect [square_on(screen, 0, 2), square_on(screen, 0, 5), square_on(screen, 4, 5)]
+  expect [from_hut(0, 2), from_hut(0, 5), from_hut(4, 5)].map(spot => square_on(screen, spot).text)
     == ["\\¶", ".¶", "?¶"]
 }
 
 test "without colors, a footprint still shows that its ice is stretching" {
-  expect square_on(screen_on(colorless_term(), "{three_rows}kk"), 0, 1) == "•\\"
+  screen = screen_on(colorless_term(), "{three_rows}kk")
+  expect square_on(screen, from_hut(0, 1)).text == "•\\"
 }
 
 test "with or without colors, aiming at a square names its shading" {
@@ -123,16 +124,15 @@ test "with or without colors, aiming at a square names its shading" {
     ("rkkkkkhhhhlllllll", "You're unsure of the ice here."),
   )
 
-  text = screen_on(term, "{three_rows}{keys}").text()
-  expect text.lines()[20..22].join(" ").trim() == expected
+  expect message_on(screen_on(term, "{three_rows}{keys}")) == expected
 }
 
 test "with or without colors, a footprint that isn't proven has a character of its own" {
   term = if each(true, false) { colorless_term() } else { "xterm-256color" }
   (later, proven, lapsed) = each(("", 0, 7), ("zy", 7, 0), ("jk", 1, 6))
-  lines = screen_on(term, " kkkllkkwadkwad{later}").text().lines().map(line => "{line}")
-  map = lines[1..18].join("")
+  screen = screen_on(term, " kkkllkkwadkwad{later}")
+  map = map_on(screen)
   expect (map.count("•"), map.count("×")) == (proven, lapsed)
-  expect lines[18].trim()
+  expect legend_on(screen)
     == ". calm  ? unsure  / stretching  ¶ stake  o solid  • walked  × lapsed  55 bridge"
 }

@@ -38,19 +38,15 @@ pub fn Play.redraw(edit self) {
   expect not @shows("…")
 }
 
-pub fn Play.press(edit self, keys: Str) {
+// Only the time-lapse notices a wait.
+pub fn Play.press(edit self, keys: Str, then_wait: Duration = 0ms) {
   @session.send_keys(keys, uses_alt: false)
+  @session.advance(then_wait)
   @redraw()
 }
 
 pub fn Play.send(edit self, event: Event) {
   @session.send_event(event)
-  @redraw()
-}
-
-// Lets real time pass, which only the time-lapse notices.
-pub fn Play.wait(edit self, time: Duration) {
-  @session.advance(time)
   @redraw()
 }
 
@@ -67,10 +63,14 @@ fn time_of(clock: Str) -> Time {
   Time(60 * hours + minutes)
 }
 
-// Takes a step and a step back, such as "lh", again and again until it's this time or just after.
-pub fn Play.pace(edit self, there_and_back: Str, until: Str) {
+// The keys that take a step and a step back, such as "lh", until it's this time or just after.
+pub fn Play.pacing(self, there_and_back: Str, until: Str) -> Text {
   minutes_left = time_of(until) - @state.season.time
-  @press(there_and_back.repeat(minutes_left.ceil_div(2 * day.step_time)))
+  there_and_back.repeat(minutes_left.ceil_div(2 * day.step_time))
+}
+
+pub fn Play.pace(edit self, there_and_back: Str, until: Str) {
+  @press(@pacing(there_and_back, until))
   expect 0 <= @state.season.time - time_of(until) < 2 * day.step_time
 }
 

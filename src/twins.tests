@@ -1,18 +1,14 @@
 // Plays the same keys on two glaciers that agree on little but what the surveyor finds out. Until
 // the season ends, the two screens have to match in every character and color.
 import random { Rng }
-import extra/term_ui as ui
-import extra/tui { Run }
-import ./app { App }
 import ./crevasses { CrackedIce }
 import ./flow { Drift, Flow }
-import ./game { Game }
 import ./glacier { Glacier, Site }
 import ./grid { Direction, Spot, grid_of }
+import ./play { Play, on }
 import ./routes { Footing }
 import ./samples { channel }
 import ./snow { Depth }
-import ./view
 
 const walk_keys = "kjhl"  // in the order of Direction.all
 const probe_keys = "wsad"
@@ -21,18 +17,9 @@ const probe_keys = "wsad"
 const first_rows = "rkk kkk tllll r"
 const second_rows = "rkkkhhh kkk r"
 
-type World { truth: Glacier, state: App, session: ui.Session }
+type World { truth: Glacier, play: Play }
 
-fn World.new(truth: Glacier) -> World {
-  state = App { seed: 0, season: Game.new(truth), strains: grid_of(_ => none) }
-  World { truth, state, session: ui.Session.new((80, 24)) }
-}
-
-fn World.screen_after(edit self, keys: Str) -> List<List<Run>> {
-  @session.send_keys(keys, uses_alt: false)
-  @session.advance(90ms)
-  @session.render((edit provider) => with ui.View = edit provider { view.show(edit @state) }).runs()
-}
+fn World.new(truth: Glacier) -> World { World { truth, play: on(truth) } }
 
 // A real glacier, with an instrument moved next to the hut so that it gets serviced.
 fn original(seed: u32) -> Glacier {
@@ -43,8 +30,7 @@ fn original(seed: u32) -> Glacier {
 
 // Its drift differs wherever no stake is read, which opens other crevasses. Half of its snow does.
 fn disguised(truth: Glacier, edit rng: Rng) -> Glacier {
-  var rehearsal = World.new(truth)
-  _ = rehearsal.screen_after("{first_rows}z {second_rows}")
+  rehearsal = on(truth, "{first_rows}z {second_rows}")
   drift = grid_of(spot => {
     real = truth.ice.flow.drift.at(spot) else return none
     if rehearsal.state.season.stakes.planted.has(spot) { return real }
@@ -76,15 +62,20 @@ type Seen {
 
 type Twins { one: World, other: World }
 
+// After each key, there's time for one frame of the time-lapse.
 fn Twins.press(edit self, keys: Str) {
   for key in keys.chars {
-    expect @one.screen_after("{key}") == @other.screen_after("{key}")
+    @one.play.press("{key}", then_wait: 90ms)
+    @other.play.press("{key}", then_wait: 90ms)
+    expect @one.play.looks_like(@other.play)
   }
 }
 
+fn Twins.pace(edit self, until: Str) { @press(@one.play.pacing("lh", until)) }
+
 // Takes a step or probes, unless that would rightly tell the glaciers apart, or end the season.
 fn Twins.explore(edit self, direction: Direction, is_probe: Bool, edit seen: Seen) {
-  season = copy @one.state.season
+  season = copy @one.play.state.season
   ahead = season.position.next(direction) else return
   (real, fake) = (@one.truth.snow(ahead), @other.truth.snow(ahead))
   gives_way = not is_probe and not (real.holds(season.time) and fake.holds(season.time))
@@ -93,30 +84,30 @@ fn Twins.explore(edit self, direction: Direction, is_probe: Bool, edit seen: See
 
   keys = if is_probe { probe_keys } else { walk_keys }
   @press(keys[Int(direction)..Int(direction) + 1])
-  if real.is_bridge != fake.is_bridge and @one.state.season.position == ahead {
+  if real.is_bridge != fake.is_bridge and @one.play.state.season.position == ahead {
     seen.hidden_bridges.add(direction)
   }
 }
 
 // Presses o and then takes it back, unless one of its probes would rightly tell the glaciers apart.
 fn Twins.try_probing(edit self, cursor: Spot, edit seen: Seen) {
-  (one, other) = (copy @one.state, copy @other.state)
+  (one, other) = (copy @one.play.state, copy @other.play.state)
   var rehearsal = copy one
   rehearsal.probe_route(cursor)
   if rehearsal.season.probed.any((spot, found) => @other.truth.snow(spot) != found) { return }
 
   @press("o")
-  seen.route_probes += @one.state.season.probed.size - one.season.probed.size
-  @one.state = one
-  @other.state = other
+  seen.route_probes += @one.play.state.season.probed.size - one.season.probed.size
+  @one.play.state = one
+  @other.play.state = other
 }
 
 // Looks at the routes to each instrument, to the hut and to the ice north of it.
 fn Twins.plan(edit self, edit seen: Seen) {
   for key in "p\t\t\t\t\tkkkhhkkllllkk".chars {
     @press("{key}")
-    :planning(cursor) = @one.state.mode else panic("the planner isn't open")
-    for step in routes.best(@one.state.season, @one.state.strains, cursor) else [] {
+    :planning(cursor) = @one.play.state.mode else panic("the planner isn't open")
+    for step in routes.best(@one.play.state.season, @one.play.state.strains, cursor) else [] {
       if @one.truth.snow(step.onto).is_bridge != @other.truth.snow(step.onto).is_bridge {
         seen.planned.add(step.footing)
       }
@@ -138,9 +129,9 @@ fn Twins.wander(edit self, edit rng: Rng, edit seen: Seen) {
 
 // A key that does nothing still lets the time-lapse move on by an hour.
 fn Twins.watch(edit self) {
-  expect @one.state.mode is :watching(_)
+  expect @one.play.state.mode is :watching(_)
   @press(".".repeat(25))
-  expect @one.state.mode == :watching(24)
+  expect @one.play.state.mode == :watching(24)
   @press(" ")
 }
 
@@ -152,7 +143,7 @@ fn play_both(seed: u32, edit seen: Seen) {
   twins.watch()
   twins.press("{second_rows}ke")
   twins.wander(edit rng, edit seen)
-  twins.press(if twins.one.state.season.is_at_hut() { "qnz" } else { "qnzy" })
+  twins.press(if twins.one.play.state.season.is_at_hut() { "qnz" } else { "qnzy" })
   twins.watch()
 
   // These rows are never read, and the aim passes over tracks, stakes and untouched snow.
@@ -160,7 +151,7 @@ fn play_both(seed: u32, edit seen: Seen) {
   twins.wander(edit rng, edit seen)
   twins.press("p ")
 
-  season = twins.one.state.season
+  season = twins.one.play.state.season
   expect season.today == 3 and season.ending is none and season.serviced.size == 1
   seen.falls += season.holes.size
   seen.probed_bridges += season.probed.count((_, found) => found.is_bridge)
@@ -174,25 +165,31 @@ test "no screen gives away what the surveyor hasn't found out" {
   expect seen.planned.size == 3 and seen.route_probes > 0
 }
 
+test "the question at dawn is the same on both glaciers" {
+  var twins = Twins { one: World.new(channel(55)), other: World.new(channel(90)) }
+  twins.press("zz")
+  expect twins.one.play.shows("whole day away")
+}
+
 test "a warning is the same whether or not the way home would really hold" {
-  // The bridge in column 4 is crossed at 12:15. One will fail at 13:00, and the other never.
-  crossed = "{"lh".repeat(36)}llllzyll"
-  (keys, warning) = each(
-    ("zz", "whole day away"),
-    ("{crossed}{"lh".repeat(35)}p", "stop short at 13:05"),
-    ("{crossed}{"lh".repeat(78)}d", "still light to walk"),
-    ("{crossed}{"lh".repeat(78)}p ", "the light to probe"),
+  (clock, keys, warning) = each(
+    ("12:00", "p", "stop short at 13:05"),
+    ("19:10", "d", "still light to walk"),
+    ("19:10", "p ", "the light to probe"),
   )
 
+  // The bridge in column 4 is crossed at 12:15. One will fail at 13:00, and the other never.
   var twins = Twins { one: World.new(channel(55)), other: World.new(channel(90)) }
+  twins.pace(until: "12:00")
+  twins.press("llllzyll")
+  twins.pace(until: clock)
   twins.press(keys)
-  expect twins.one.screen_after("").any(line => line.any(run => run.text.contains(warning)))
+  expect twins.one.play.shows(warning)
 }
 
 test "the twins can be told apart once the season is over" {
   var rng = random.new(0)
   truth = original(0)
-  var one = World.new(truth), other = World.new(disguised(truth, edit rng))
-  expect one.screen_after("zyzyzyzyz") == other.screen_after("zyzyzyzyz")
-  expect one.screen_after("y") != other.screen_after("y")
+  (one, other) = (on(truth, "zyzyzyzyz"), on(disguised(truth, edit rng), "zyzyzyzyz"))
+  expect one.looks_like(other) and not one.after("y").looks_like(other.after("y"))
 }

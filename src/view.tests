@@ -147,7 +147,7 @@ test "the shading is worked out afresh at every dawn" {
 test "at dawn the stakes are seen to drift, and those astride the crevasse draw apart" {
   var play = on_channel("rlllll rz")
   expect play.shows("▌   ▌   ▌   ▌   ▌")
-  for _ in 0..30 { play.wait(90ms) }
+  for _ in 0..30 { play.press("", then_wait: 90ms) }
   expect play.shows("▌ · ▌ · ▐   ▐   ▐")
   expect play.state.mode == :watching(24) and play.session.next_timeout() is none
   expect on_channel("v").shows("No stake has stood")
