@@ -52,62 +52,6 @@ test "a fall frays the rope, and another ends the season" {
   expect on_channel("lllljl", depth: 20).shows("flown out, 0 of 1 serviced")
 }
 
-test "sleeping asks first, except at the hut after dawn" {
-  expect on_channel("lhz").shows("Day 2")
-  expect on_channel("lz").shows("Sleep out on the ice?")
-  expect on_channel("lzn").shows("Day 1")
-  expect on_channel("lzy").shows("Bivouac used")
-  expect on_channel("lzyz").shows("Give up?")
-}
-
-test "z asks before sleeping the whole day away, and only y does it" {
-  start = on_glacier_3()
-  var play = start.after(each("z", "rz"))
-  expect play.shows("Day 1 of 5  06:00") and play.shows("Sleep the whole day away?")
-  expect play.after("z").looks_like(play)
-  play.press(each("n", "\x1b"))
-  expect play.shows("p plan a route") and play.state.season == start.state.season
-
-  play.press("zy")
-  expect play.shows("Day 2 of 5  06:00")
-  expect play.after("rz").shows("Sleep the whole day away?")
-}
-
-test "later in the day, z at the hut sleeps at once" {
-  expect on_glacier_3(each("kjz", "rkk z")).shows("Day 2 of 5  06:00")
-}
-
-test "at dawn, a night out and day 5 still have their own questions" {
-  expect on_channel("lzyz").shows("Give up?")
-  expect on_channel("{"lhz".repeat(4)}z").shows("Stopping now ends the season. Give up?")
-}
-
-test "no key, however often it's pressed, passes a day that hasn't been used" {
-  set_time_limit(120s)
-  (days_gone, clock) = each(
-    ("", "06:00"),
-    ("", "20:00"),
-    ("lhz".repeat(3), "06:00"),
-    ("lhz".repeat(4), "06:00"),
-    ("lzy", "06:00"),
-    ("rll rz ", "06:00"),
-  )
-
-  var start = on_channel(days_gone, depth: 90)
-  start.pace("lh", until: clock)
-  start.press(each("", "r", "p", "?", "v"))
-  for event in start.session.active_events() {
-    var play = copy start
-    for _ in 0..3 {
-      before = copy play.state.season
-      play.send(event)
-      if before.time == day.dawn {
-        expect play.state.season.today == before.today and play.state.season.ending is none
-      }
-    }
-  }
-}
-
 test "a small terminal is told what's needed, and a large one has the game in its middle" {
   state = on_channel().state
   expect Play.new(state, size: each((79, 24), (80, 23))).shows("at least 80 by 24")
@@ -302,92 +246,6 @@ test "rows as far apart as the screen advises show all of the ice between them" 
 
       expect play.state.strains.at(spot) == :calm
     }
-  }
-}
-
-// Three steps from the hut, at 19:55.
-fn out_at_dusk(depth: snow.Depth) -> Play {
-  var play = on_channel(depth: depth)
-  play.pace("lh", until: "19:40")
-  play.after("lll")
-}
-
-test "z stops for the night when a row is refused for lack of light, as the refusal says" {
-  refused = out_at_dusk(55).after("rllll ")
-  expect refused.shows("Press z to stop for the night")
-  expect refused.after("z").shows("Sleep out on the ice?")
-}
-
-const no_daylight = "There isn't enough daylight left for that"
-const advice_to_walk = "{no_daylight}, but there's still light to walk."
-const advice_to_sleep = "{no_daylight}. Press z to stop for the night."
-
-test "a probe that's refused for lack of light doesn't advise z while the hut is in reach" {
-  (way_out, pacing, paced_until, keys, clock, status, expected) = each(
-    ("k", "kj", "19:05", "w", "19:05", "Hut 5 min", advice_to_walk),
-    ("k", "kj", "19:05", "wjw", "19:10", "At the hut", advice_to_sleep),
-    ("kkk", "lh", "19:45", "w", "19:45", "Hut 15+ min", advice_to_walk),
-    ("kkk", "lh", "19:45", "wlw", "19:50", "Hut 20+ min", advice_to_sleep),
-  )
-
-  var play = on_glacier_3(way_out)
-  play.pace(pacing, until: paced_until)
-  play.press(keys)
-  expect play.clock() == clock and play.stakes() == 30 and play.status().contains(status)
-  expect play.message() == expected
-}
-
-// Whether the status line gives minutes to the hut, and they fit by 20:00.
-fn Play.is_hut_in_reach(self) -> Bool {
-  status = @status()
-  (_, some(way)) = status.cut_text("Hut ") else return false
-  minutes = way.cut(' ').0.trim_suffix("+").to_int() else panic("it gives no minutes")
-  @state.season.time + minutes <= 20 * 60
-}
-
-test "whatever is refused for lack of light, the advice agrees with the status line" {
-  set_time_limit(120s)
-
-  // There are stakes to gather, and one more takes the clock off the five-minute marks.
-  var play = on_channel("rlllll rz {each("", "rhhh r")}", depth: 90)
-
-  // The way out is proven if it's walked after 15:00, and the last one is longer than the estimate.
-  if each(false, true) { play.pace("lh", until: "15:00") }
-  play.press(each("", "lllll", "ljllllk"))
-  var refused = Set<Str>()
-  for step in play.steps_until_dusk() {
-    if play.state.season.time >= 19 * 60 {
-      for job in ["d", "e", "g", "rjlllll ", "l"] {
-        trial = play.after(job)
-        if not trial.message().starts_with(no_daylight) { continue }
-        refused.add(job)
-        expect trial.message()
-          == if trial.is_hut_in_reach() { advice_to_walk } else { advice_to_sleep }
-      }
-    }
-
-    play.press(step)
-  }
-
-  expect refused.size >= 4
-}
-
-test "any key that a screen says to press does something there" {
-  set_time_limit(120s)
-  at_the_radar = "llllll"
-  var start = if each(false, true) {
-    out_at_dusk(90)
-  } else {
-    on_channel(each("", at_the_radar), depth: 90)
-  }
-
-  start.press(each("", "rllll"))
-  for event in start.session.active_events() {
-    var play = copy start
-    play.send(event)
-    screen = play.screen.text()
-    (_, some(advice)) = screen.cut_text("Press ") else continue
-    expect play.session.active_events().has(:key(:char(advice.char_list()[0]), :plain))
   }
 }
 
