@@ -2,6 +2,7 @@ import random
 import ./crevasses { CrackedIce }
 import ./flow { Flow }
 import ./glacier { Glacier }
+import ./play { Play, on, on_channel, on_glacier_3 }
 import ./samples { sheet, still_sheet }
 import ./stakes { Row }
 import ./valley { Terrain }
@@ -58,4 +59,52 @@ test "a stake stays in view all day, wherever it stands and however it drifts" (
   _ = season.sleep()
   draw(edit frame, season, hour)
   expect frame.text().count("▌") + frame.text().count("▐") == 1
+}
+
+test "at dawn the stakes are seen to drift, and those astride the crevasse draw apart" {
+  var play = on_channel("rlllll rz")
+  expect play.shows("▌   ▌   ▌   ▌   ▌")
+  for _ in 0..30 { play.press("", then_wait: 90ms) }
+  expect play.shows("▌ · ▌ · ▐   ▐   ▐")
+  expect play.state.mode == :watching(24) and play.session.next_timeout() is none
+  expect on_channel("v").shows("No stake has stood")
+}
+
+fn Play.skip_to_last_frame(edit self) {
+  expect @state.mode is :watching(_)
+  @state.mode = :watching(hours)
+  @redraw()
+}
+
+test "stakes by the fjord stay in the time-lapse to its end" {
+  var play = on_glacier_3("klllllllrlllll rzy")
+  play.skip_to_last_frame()
+  expect play.state.season.stakes.readings.keys().map(spot => spot.x) == [28, 30, 32, 34, 36]
+  expect play.map().count("▌") + play.map().count("▐") == 5
+  expect play.shows("magnified {magnification(play.state.season)} times")
+}
+
+test "stakes that keep their pattern on either side of a crevasse aren't said to be on calm ice" {
+  truth = Glacier.new(11)
+  var play = on(truth, "rkkkkkkk rz")
+  play.skip_to_last_frame()
+  expect [12, 14].all(x => play.state.season.stakes.readings.has(Spot { x, y: 9 }))
+  expect truth.ice.crevasses.has(Spot { x: 13, y: 9 }) and play.shows("▐   ▐   ▐   ▐   ▐")
+  expect not play.shows("calm")
+}
+
+test "however breaking ice is pulled and staked, neither the time-lapse nor the map calls it calm" {
+  // The ice stretches by 5.2 cm along this line, which is just enough to crack it.
+  axis = each(grid.Axis.all)
+  var play = on(sheet(spot => {
+    along = (spot.x - 20) * axis.dx + (spot.y - 10) * axis.dy
+    speed = 26 * along / (axis.dx * axis.dx + axis.dy * axis.dy)
+    Drift { east: i32(speed * axis.dx), south: i32(speed * axis.dy) }
+  }))
+
+  rows = each(" ", "t ", " kkk ", "t lll ")
+  play.press("rkkkkkk{rows}rz")
+  play.skip_to_last_frame()
+  expect not play.shows("calm") and play.shows("may not show")
+  expect grid.spots.all(spot => play.state.strains.at(spot) != :calm)
 }

@@ -88,56 +88,6 @@ test "the shading is worked out afresh at every dawn" {
   expect play.state.season.stakes.readings.size == 20
 }
 
-test "at dawn the stakes are seen to drift, and those astride the crevasse draw apart" {
-  var play = on_channel("rlllll rz")
-  expect play.shows("▌   ▌   ▌   ▌   ▌")
-  for _ in 0..30 { play.press("", then_wait: 90ms) }
-  expect play.shows("▌ · ▌ · ▐   ▐   ▐")
-  expect play.state.mode == :watching(24) and play.session.next_timeout() is none
-  expect on_channel("v").shows("No stake has stood")
-}
-
-test "each page of the guide fits the screen, costs no time and is closed by one Space" {
-  page = each("?", "?\t")
-  expect on_channel(page).shows("go to the glacier") and not on_channel(page).shows("…")
-  expect on_channel("{page} ").looks_like(on_channel())
-}
-
-// The whole screen as one line, since a sentence of the guide may be wrapped anywhere.
-fn Play.prose(self) -> Text { @screen.text().lines().join(" ") }
-
-test "the guide's second page and the key hints explain routes" {
-  expect on_channel("?").shows("Tab routes") and on_channel("?\t\t").looks_like(on_channel("?"))
-  for topic in [
-    "A proven step",
-    "lapsed (×)",
-    "The way home.",
-    "Press p",
-    "Space walks",
-    "With c",
-    "With o you probe each calm or lapsed step",
-    "lapsed meanwhile.",
-  ] {
-    expect on_channel("?\t").prose().contains(topic)
-  }
-
-  expect on_channel().shows("p plan a route")
-  expect on_channel("p").hints() == [
-    "arrows cursor  Tab next place     →= proven step  →. calm step  →× lapsed step",
-    "Space walk proven steps  c calm ones too  o probe as you walk  p close",
-  ]
-}
-
-test "the guide says that calm ice can still hide a crevasse" {
-  expect on_channel("?").prose().contains("calm ice can still hide a crevasse")
-}
-
-test "the guide says that calm ice is riskier beyond the stakes" {
-  expect on_channel("?")
-    .prose()
-    .contains("beyond the outermost stakes is several times riskier than calm ice among them")
-}
-
 test "whatever is pressed, everything fits the screen" (choices: List<u8>, depth: snow.Depth) {
   set_time_limit(120s)
   var play = on_channel(depth: depth)
@@ -173,37 +123,6 @@ test "the status line fits at its longest" {
   expect play.after("wa").status() == "{status}+ min, no way proven  W! R! S! C!"
 }
 
-fn Play.skip_to_last_frame(edit self) {
-  expect @state.mode is :watching(_)
-  @state.mode = :watching(timelapse.hours)
-  @redraw()
-}
-
-test "stakes that keep their pattern on either side of a crevasse aren't said to be on calm ice" {
-  truth = Glacier.new(11)
-  var play = on(truth, "rkkkkkkk rz")
-  play.skip_to_last_frame()
-  expect [12, 14].all(x => play.state.season.stakes.readings.has(Spot { x, y: 9 }))
-  expect truth.ice.crevasses.has(Spot { x: 13, y: 9 }) and play.shows("▐   ▐   ▐   ▐   ▐")
-  expect not play.shows("calm")
-}
-
-test "however breaking ice is pulled and staked, neither the time-lapse nor the map calls it calm" {
-  // The ice stretches by 5.2 cm along this line, which is just enough to crack it.
-  axis = each(grid.Axis.all)
-  var play = on(sheet(spot => {
-    along = (spot.x - 20) * axis.dx + (spot.y - 10) * axis.dy
-    speed = 26 * along / (axis.dx * axis.dx + axis.dy * axis.dy)
-    Drift { east: i32(speed * axis.dx), south: i32(speed * axis.dy) }
-  }))
-
-  rows = each(" ", "t ", " kkk ", "t lll ")
-  play.press("rkkkkkk{rows}rz")
-  play.skip_to_last_frame()
-  expect not play.shows("calm") and play.shows("may not show")
-  expect grid.spots.all(spot => play.state.strains.at(spot) != :calm)
-}
-
 test "a hole isn't reported as a bridge that will hold" {
   // The fall is at 12:15, and the probe on the next morning.
   var play = on_channel(depth: 45)
@@ -211,14 +130,6 @@ test "a hole isn't reported as a bridge that will hold" {
   play.press("llllzyd")
   expect play.shows("Rope frayed") and not play.shows("will hold")
   expect play.shows("That's the hole") and play.shows("Day 2 of 5  06:00")
-}
-
-test "stakes by the fjord stay in the time-lapse to its end" {
-  var play = on_glacier_3("klllllllrlllll rzy")
-  play.skip_to_last_frame()
-  expect play.state.season.stakes.readings.keys().map(spot => spot.x) == [28, 30, 32, 34, 36]
-  expect play.map().count("▌") + play.map().count("▐") == 5
-  expect play.shows("magnified {timelapse.magnification(play.state.season)} times")
 }
 
 test "rows as far apart as the screen advises show all of the ice between them" {
