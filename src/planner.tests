@@ -143,35 +143,27 @@ test "the planner says when probing would stop short of a bridge that's already 
 }
 
 test "the planner's message fits its two lines, however many steps there are of each kind" {
+  (calm, lapsed, proven, warning) = each(
+    (100, 10, 10, no_light),
+    (10, 100, 10, no_light),
+    (10, 10, 140, no_light),
+    (1, 1, 100, "would stop short"),
+    (10, 0, 30, "would stop short"),
+    (1, 10, 10, "would stop short"),
+    (10, 1, 10, "would stop short"),
+  )
+
   var play = on_glacier_3("kkj")
   footprint = play.state.season.tracks.keys()[1]
   goal = each(footprint, play.state.season.sites()[0].spot)
-  counts = each((10, 100, 10), (10, 10, 100), (140, 10, 10), (100, 1, 1), (30, 10, 0))
-  var route = List<Step>()
-  for (footing, count) in [
-    (Footing.calm, counts.1),
-    (Footing.lapsed, counts.2),
-    (Footing.proven, counts.0),
-  ] {
-    route.grow_by(count, Step { direction: :north, onto: footprint, footing })
-  }
+  step = Step { direction: :north, onto: footprint, footing: :proven }
+  route = List.filled(calm, Step { ..step, footing: :calm })
+    + List.filled(lapsed, Step { ..step, footing: :lapsed })
+    + List.filled(proven, step)
 
   // The map has the same two lines for its message.
   play.state.message = journal.of_plan(play.state.season, goal, route)
   play.redraw()
-  expect play.message() == play.state.message
+  expect play.message() == play.state.message and play.message().contains(warning)
   expect play.message().contains("This footprint") == (goal == footprint)
-}
-
-test "the planner's message fits when probing would stop short, too" {
-  var play = on_glacier_3("kkj")
-  footprint = play.state.season.tracks.keys()[1]
-  step = Step { direction: :north, onto: footprint, footing: :proven }
-  (calm, lapsed, proven) = each((1, 10, 10), (10, 1, 10), (1, 1, 100))
-  route = List.filled(calm, Step { ..step, footing: :calm })
-    + List.filled(lapsed, Step { ..step, footing: :lapsed })
-    + List.filled(proven, step)
-  play.state.message = journal.of_plan(play.state.season, footprint, route)
-  play.redraw()
-  expect play.message() == play.state.message and play.message().contains("would stop short")
 }

@@ -148,9 +148,9 @@ fn wins(method: Method) -> Int {
     .count(end => end.ending == :home_safe)
 }
 
-test "stakes win most seasons, and the probe alone or luck alone wins few" {
+test "stakes win about half of the seasons, and the probe alone or luck alone wins few" {
   set_time_limit(120s)
-  expect wins(:surveying) > 10
+  expect 10 < wins(:surveying) <= 13
   expect wins(:probing) <= 4
   expect wins(:reckless) <= 4
 }
