@@ -13,6 +13,21 @@ test "a row is aimed, planted, read and gathered" {
   expect on_channel("rlllll rz g").shows("You gather 5 stakes")
 }
 
+test "Enter plants a row too, and q ends the aiming without asking to quit" {
+  var play = on_glacier_3("rkk\r")
+  expect play.clock() == "06:10" and play.stakes() == 25
+  play.press("q")
+  expect play.state.mode is :playing and not play.shows("Quit?")
+}
+
+test "planting from an empty sledge is refused, and takes no time" {
+  emptied = on_glacier_3("rk k k k k k ")
+  expect emptied.clock() == "07:00" and emptied.stakes() == 0
+  refused = emptied.after("k ")
+  expect refused.message() == "You have no stakes left. Gather some that have been read."
+  expect refused.state.season == emptied.state.season
+}
+
 test "rows as far apart as the screen advises show all of the ice between them" {
   advice = on_channel(each("r", "?"))
   numbers = ["zero", "one", "two", "three", "four", "five"]

@@ -1,4 +1,5 @@
 // What the screen advises as the light runs out.
+import ./outings { surveyed }
 import ./play { Play, on_channel, on_glacier_3 }
 import ./snow
 
@@ -67,6 +68,19 @@ test "whatever is refused for lack of light, the advice agrees with the status l
   }
 
   expect refused.size >= 4
+}
+
+test "an instrument says to press e at any hour, but servicing it needs the light" {
+  var play = on_glacier_3("{surveyed}p\t\t\to")
+  expect play.clock() == "16:15"
+  play.pace("jk", until: "18:55")
+  serviced = play.after("e")
+  expect serviced.clock() == "19:55" and serviced.message() == "The seismometer is running again."
+
+  play.pace("jk", until: "19:05")
+  expect play.message() == "You've reached the seismometer. Press e to service it."
+  refused = play.after("e")
+  expect refused.clock() == "19:05" and refused.message() == advice_to_sleep
 }
 
 test "any key that a screen says to press does something there" {

@@ -211,6 +211,14 @@ test "o stops before a step that was drawn as proven, if the probing has made it
   expect play.state.season.position == column(5) and play.status().contains("Rope sound")
 }
 
+test "when o stops early it gives just the stop, and aiming gives the reading underfoot" {
+  play = on_glacier_3("kkklwklwslslwlwpo")
+  expect play.clock() == "14:55"
+  expect play.message()
+    == "You stop short. 62 cm of snow, and then air: a crevasse. The bridge holds only before 14:00."
+  expect play.after("r").message() == "80 cm of snow, on solid ice."
+}
+
 test "a stop advises a probe only if there's the light for it and the step" {
   too_late = "and there isn't the light to probe it and go on."
   (way_out, pacing, clock, expected) = each(

@@ -1,4 +1,4 @@
-import ./play { Play, on_channel }
+import ./play { Play, on_channel, on_glacier_3 }
 
 // The whole screen as one line, since a sentence of the guide may be wrapped anywhere.
 fn Play.prose(self) -> Text { @screen.text().lines().join(" ") }
@@ -7,6 +7,11 @@ test "each page of the guide fits the screen, costs no time and is closed by one
   page = each("?", "?\t")
   expect on_channel(page).shows("go to the glacier") and not on_channel(page).shows("…")
   expect on_channel("{page} ").looks_like(on_channel())
+}
+
+test "Enter, q or another ? closes the guide too" {
+  guide = on_glacier_3("?")
+  expect guide.shows("The job.") and guide.after(each("\r", "q", "?")).looks_like(on_glacier_3())
 }
 
 test "the guide says that calm ice can still hide a crevasse" {

@@ -1,4 +1,4 @@
-// Ways out from the hut on glacier 3, which the tests of planning and following both start from.
+// Ways out from the hut on glacier 3, which several files of tests start from.
 import ./play { Play, on_glacier_3 }
 
 // Five steps out, at 06:25.

@@ -31,6 +31,13 @@ test "on day 5, z asks whether to give up, even at the hut at dawn" {
   expect on_channel("{"lhz".repeat(4)}z").shows("Stopping now ends the season. Give up?")
 }
 
+test "one night out uses the fuel, and a second ends the season" {
+  var play = on_glacier_3("kzy")
+  expect play.message() == "Dawn, after a bitter night on the ice. There's no fuel for another."
+  play.press("zy")
+  expect play.message() == "Night falls and there's no fuel. You're flown out, 0 of 4 serviced."
+}
+
 test "no key, however often it's pressed, passes a day that hasn't been used" {
   set_time_limit(120s)
   (days_gone, clock) = each(

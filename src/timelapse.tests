@@ -70,6 +70,13 @@ test "at dawn the stakes are seen to drift, and those astride the crevasse draw 
   expect on_channel("v").shows("No stake has stood")
 }
 
+test "Enter closes the time-lapse, and the morning's message is there" {
+  var play = on_glacier_3("rkk\rqz")
+  expect play.shows("Your stakes after 0 hours")
+  play.press("\r")
+  expect play.message() == "Dawn. The night's frost has hardened the bridges."
+}
+
 fn Play.skip_to_last_frame(edit self) {
   expect @state.mode is :watching(_)
   @state.mode = :watching(hours)

@@ -30,6 +30,25 @@ test "a probe says how thick the snow is, and how long a bridge will hold" {
   expect on_channel("llldl", depth: 20).shows("You stop short. 20 cm")
 }
 
+test "a refusal says why, and takes no time" {
+  (key, expected) = each(
+    ("j", "There's no glacier that way."),
+    ("g", "No stake that's been read is within the rope's reach."),
+    ("e", "Nothing here needs servicing."),
+  )
+
+  play = on_glacier_3(key)
+  expect play.message() == expected and play.clock() == "06:00"
+}
+
+test "a second probe of a square gives the notes, which are still there after declining to quit" {
+  probed = on_glacier_3("jgeww")
+  expect probed.message() == "Your notes say: 49 cm of snow, on solid ice."
+  expect probed.clock() == "07:00"
+  asked = probed.after("q")
+  expect asked.message() == "Quit? The season isn't saved." and asked.after("n").looks_like(probed)
+}
+
 test "a fall frays the rope, and another ends the season" {
   expect on_channel("llll", depth: 20).shows("Rope frayed")
   expect on_channel("lllljl", depth: 20).shows("flown out, 0 of 1 serviced")
@@ -50,6 +69,14 @@ test "a season can be won, and the next one begun" {
   play.press("n")
   expect play.shows("Fresh snow")
   expect play.state.seed == 1 and play.state.season.sites() == Glacier.new(1).sites
+}
+
+test "the storms end a season after five days, and glacier 0 follows the last one" {
+  var play = Play.new(App.new(4294967295))
+  play.press("zy".repeat(5))
+  expect play.message() == "The winter storms arrive before you're done, with 0 of 4 serviced."
+  expect play.shows("Glacier 4294967295 without its snow")
+  expect play.after("n{"zy".repeat(5)}").shows("Glacier 0 without its snow")
 }
 
 test "the header says what a bridge needs at this hour" {
