@@ -2,7 +2,7 @@
 import ./journal
 import ./outings { early_thaw, morning, second_thaw, surveyed, thaw }
 import ./play { on_glacier_3 }
-import ./routes { Footing, Step }
+import ./routes { Step }
 
 const no_light = "there isn't the light to probe it all"
 
