@@ -13,7 +13,8 @@ pub const spots: List<Spot> = List.filled_by(square_count, i => nth_spot(i))
 
 fn nth_spot(index: Int) -> Spot { Spot { x: index % width, y: index / width } }
 
-// The ways that the surveyor can go. None is diagonal, so a diagonal crevasse has no gaps.
+// The ways that the surveyor can go. None is diagonal, so a diagonal crevasse has no gaps. Their
+// order decides which of two equally good routes the planner draws.
 pub table Direction | dx: Int | dy: Int {
   north             | 0       | -1
   south             | 0       | 1

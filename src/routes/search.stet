@@ -38,6 +38,9 @@ type Route { end: Spot, risk: Risk, steps: List<Step> }
 // Lengthens every route by a step at a time. No footing improves during the day, so a later route
 // to a square is worth keeping only if it's less risky. The earlier one goes on too, since it may
 // reach a bridge that the later one would miss.
+//
+// Of two routes that tie, the one that's tried first keeps the square. So the order of `Direction`
+// decides ties: where they part, north comes before south, west and east.
 fn search(
   start: Spot,
   goal: Spot,
@@ -61,6 +64,7 @@ fn search(
     }
 
     for route in replace(edit frontier, []) {
+      // A later route to the goal was kept only for being less risky, so it replaces the last one.
       if route.end == goal { found = route.steps }
       time = leaving + route.steps.size * day.step_time
       if time + day.step_time > day.dusk { continue }

@@ -6,6 +6,7 @@ spec fn end_of(start: Spot, steps: [Step]) -> Spot {
   if steps.size == 0 { start } else { steps[steps.size - 1].onto }
 }
 
+// Each step leads on from where the one before it ended.
 spec fn joins_up(start: Spot, steps: [Step]) -> Bool {
   every at in 0..steps.size {
     end_of(start, steps[..at]).next(steps[at].direction) == steps[at].onto
@@ -19,19 +20,18 @@ spec fn is_route(
   steps: [Step],
   judge: fn(Spot, Time) -> Footing?,
 ) -> Bool {
-  leaving + 5 * steps.size <= 20 * 60 and every at in 0..steps.size {
-    end_of(start, steps[..at]).next(steps[at].direction) == steps[at].onto
-      and judge(steps[at].onto, leaving + 5 * at) == steps[at].footing
-  }
+  joins_up(start, steps)
+    and leaving + 5 * steps.size <= 20 * 60
+    and every at in 0..steps.size { judge(steps[at].onto, leaving + 5 * at) == steps[at].footing }
 }
 
 // The steps lead on from the surveyor, and each that's called proven is so when it would begin.
 spec fn is_sound(season: Game, steps: [Step]) -> Bool {
-  season.time + 5 * steps.size <= 20 * 60 and every at in 0..steps.size {
-    end_of(season.position, steps[..at]).next(steps[at].direction) == steps[at].onto
-      and (steps[at].footing is not :proven
-        or season.is_proven(steps[at].onto, season.time + 5 * at))
-  }
+  joins_up(season.position, steps)
+    and season.time + 5 * steps.size <= 20 * 60
+    and every at in 0..steps.size {
+      steps[at].footing is not :proven or season.is_proven(steps[at].onto, season.time + 5 * at)
+    }
 }
 
 spec fn may_take(step: Step, takes_calm: Bool) -> Bool {
