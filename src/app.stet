@@ -69,32 +69,26 @@ pub fn App.cycle_cursor(edit self, cursor: Spot) {
   @mode = :planning(stops[next])
 }
 
-// The planner stays open if there's nothing to follow.
-pub fn App.follow_route(edit self, cursor: Spot, takes_calm: Bool) {
-  // Space never ends in a fall.
-  claim if not takes_calm { @season.holes == old @season.holes }
+// The three ways to follow a route, by Space, c and o.
+pub type Manner = proven_only | calm_too | probing
+
+// The planner stays open if there's nothing to follow, or not the light to probe it all.
+pub fn App.follow_route(edit self, cursor: Spot, manner: Manner) {
+  // Neither Space nor o ever ends in a fall.
+  claim if manner is not :calm_too { @season.holes == old @season.holes }
 
   route = routes.best(@season, @strains, cursor) else return
   if route.is_empty() { return }
-  @mode = :playing
-  @message = match routes.follow(edit @season, route, takes_calm) {
-    :stopped_before(step) => journal.of_stop(@season, step)
-    :ended_with(event) => journal.of_event(@season, event)
-  }
-}
+  if manner is :probing and routes.forecast(@season, route) is :too_dark { return }
 
-// The planner stays open if there's nothing to follow, or not the light to probe it all.
-pub fn App.probe_route(edit self, cursor: Spot) {
-  // It never ends in a fall.
-  claim @season.holes == old @season.holes
-
-  route = routes.best(@season, @strains, cursor) else return
-  if route.is_empty() or routes.forecast(@season, route) is :too_dark { return }
-  @mode = :playing
-  @message = match routes.probe_along(edit @season, route) {
-    some(next) => journal.of_probing_stop(@season, next)
-    none => journal.of_probing_end(@season, route[route.size - 1])
+  outcome = match manner {
+    :proven_only => routes.follow(edit @season, route, takes_calm: false)
+    :calm_too => routes.follow(edit @season, route, takes_calm: true)
+    :probing => routes.probe_along(edit @season, route)
   }
+
+  @mode = :playing
+  @message = journal.of_outcome(@season, outcome)
 }
 
 pub fn App.back_to_map(edit self) {

@@ -153,7 +153,7 @@ test "wherever o arrives, it gives the square's reading if it has just probed it
     start = on_glacier_3(keys).state
     for goal in grid.spots {
       var state = copy start
-      state.probe_route(goal)
+      state.follow_route(goal, :probing)
       season = state.season
       if season.position != goal or goal == start.season.position { continue }
       if season.probed.get(goal) is some(found) and not start.season.probed.has(goal) {

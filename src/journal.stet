@@ -3,7 +3,7 @@ import ./day { Time, clock }
 import ./game { Ending, Event, Game, Refusal }
 import ./grid { Axis, Spot }
 import ./notebook { Strain }
-import ./routes { Step }
+import ./routes { Outcome, Step }
 import ./snow { Snow }
 
 pub const arrival =
@@ -95,23 +95,17 @@ fn place_name(season: Game, spot: Spot) -> Text {
   if season.site_at(spot) is some(site) { "the {site.instrument.title}" } else { "this square" }
 }
 
-pub fn of_stop(season: Game, next: Step) -> Text {
-  stop_before(next, "is {next.footing.name}", season.time)
-}
-
-// The surveyor's mark hides the square underfoot, so this gives the reading if it was just probed.
-pub fn of_probing_end(season: Game, last: Step) -> Text {
-  if last.footing is not :proven and season.probed.get(last.onto) is some(found) {
-    return of_snow(found, season.time)
+// The surveyor's mark hides the square underfoot, so an arrival gives a reading that's new.
+pub fn of_outcome(season: Game, outcome: Outcome) -> Text {
+  match outcome {
+    :ended_with(event) => of_event(season, event)
+    :arrived_on(found) => of_snow(found, season.time)
+    :stopped_before(next, :left_to_surveyor) =>
+      stop_before(next, "is {next.footing.name}", season.time)
+    :stopped_before(next, :lapsed_meanwhile) =>
+      stop_before(next, "has lapsed while you probed", season.time)
+    :stopped_before(_, :too_thin(bridge)) => of_refusal(season, :too_thin(bridge))
   }
-
-  of_place(season)
-}
-
-// Probing along a route stops before a probed bridge that's too thin, or else a lapsed footprint.
-pub fn of_probing_stop(season: Game, next: Step) -> Text {
-  if season.probed.get(next.onto) is some(found) { return of_refusal(season, :too_thin(found)) }
-  stop_before(next, "has lapsed while you probed", season.time)
 }
 
 fn stop_before(next: Step, reason: Str, now: Time) -> Text {

@@ -5,6 +5,7 @@ import ./day { Time }
 import ./game { Event, Game }
 import ./grid { Direction, Grid, Spot }
 import ./notebook { Strain }
+import ./snow { Snow }
 
 // The kinds of step that a route may take.
 pub type Footing = proven | calm | lapsed

@@ -145,7 +145,7 @@ test "following a route is walking it by hand, as far as a step that isn't to be
       for step in route {
         footing = diary.footing(step.onto, by_hand.time)
         if footing != :proven and not (takes_calm and footing == :calm) {
-          expected = :stopped_before(step)
+          expected = :stopped_before(step, :left_to_surveyor)
           break
         }
 
@@ -164,30 +164,33 @@ test "following a route is walking it by hand, as far as a step that isn't to be
 // Why probing along a route ended.
 type Halt = arrived | thin_new_bridge | thin_known_bridge | lapsed_footprint
 
-// Makes a route's probes and steps by hand, and returns the step that it stopped before.
-fn Diary.probe_by_hand(edit self, route: [Step], edit halts: Set<Halt>) -> Step? {
+// Makes a route's probes and steps by hand.
+fn Diary.probe_by_hand(edit self, route: [Step], edit halts: Set<Halt>) -> Outcome {
+  var outcome = Outcome.ended_with(:walked)
   for step in route {
+    outcome = :ended_with(:walked)
     if step.footing is :calm | :lapsed {
       :probed(found) = @season.probe(step.direction) else panic("a probe gives a reading")
       @probes[step.onto] = found
+      outcome = :arrived_on(found)
     }
 
     if @probes.has(step.onto) and @footing(step.onto, @season.time) is none {
       expect @season.walk(step.direction) fails :too_thin(_)
       halts.add(if step.footing is :proven { :thin_known_bridge } else { :thin_new_bridge })
-      return step
+      return :stopped_before(step, :too_thin(@probes[step.onto]))
     }
 
     if @footing(step.onto, @season.time) != :proven {
       halts.add(:lapsed_footprint)
-      return step
+      return :stopped_before(step, :lapsed_meanwhile)
     }
 
     @walk(step.direction)
   }
 
   halts.add(:arrived)
-  none
+  outcome
 }
 
 // What the diary says of probing along a route, before any of those probes is made.
@@ -217,16 +220,19 @@ test "probing along a route is making its probes and steps by hand, and never fa
         if foreseen is :too_dark { continue }
 
         var by_hand = copy diary, season = copy diary.season
-        stop = probe_along(edit season, route)
-        expect stop == by_hand.probe_by_hand(route, edit halts) and season == by_hand.season
+        outcome = probe_along(edit season, route)
+        expect outcome == by_hand.probe_by_hand(route, edit halts) and season == by_hand.season
         expect season.holes == diary.season.holes
-        if stop is none { expect season.position == goal and season.time == arrival }
+        if outcome is not :stopped_before(_, _) {
+          expect season.position == goal and season.time == arrival
+        }
 
         // Only one of its own probes can make it go otherwise than was foreseen.
-        match stop {
-          none => expect foreseen == :arrives(season.time)
-          some(next) if next.footing is :proven => expect foreseen == :stops_short(season.time)
-          some(_) => {}
+        match outcome {
+          :ended_with(_) | :arrived_on(_) => expect foreseen == :arrives(season.time)
+          :stopped_before(next, _) if next.footing is :proven =>
+            expect foreseen == :stops_short(season.time)
+          :stopped_before(_, _) => {}
         }
       }
     })
@@ -329,7 +335,7 @@ test "probing stops before a footprint that has lapsed meanwhile, whatever is un
   ]
 
   expect route.all(step => footing_at(season, all_calm, step.onto, season.time + 5) == step.footing)
-  expect probe_along(edit season, route) == route[1]
+  expect probe_along(edit season, route) == :stopped_before(route[1], :lapsed_meanwhile)
   expect season.position == column(5) and day.clock(season.time) == "12:35"
   expect season.holes.is_empty() and season.probed.keys() == [column(5)]
 }

@@ -93,7 +93,7 @@ fn Twins.explore(edit self, direction: Direction, is_probe: Bool, edit seen: See
 fn Twins.try_probing(edit self, cursor: Spot, edit seen: Seen) {
   (one, other) = (copy @one.play.state, copy @other.play.state)
   var rehearsal = copy one
-  rehearsal.probe_route(cursor)
+  rehearsal.follow_route(cursor, :probing)
   if rehearsal.season.probed.any((spot, found) => @other.truth.snow(spot) != found) { return }
 
   @press("o")

@@ -165,9 +165,9 @@ fn planning(edit state: App, cursor: Spot) {
   }
 
   if ui.is_pressed(:tab) { state.cycle_cursor(cursor) }
-  if ui.is_pressed(:char(' ')) { state.follow_route(cursor, takes_calm: false) }
-  if ui.is_pressed(:char('c')) { state.follow_route(cursor, takes_calm: true) }
-  if ui.is_pressed(:char('o')) { state.probe_route(cursor) }
+  if ui.is_pressed(:char(' ')) { state.follow_route(cursor, :proven_only) }
+  if ui.is_pressed(:char('c')) { state.follow_route(cursor, :calm_too) }
+  if ui.is_pressed(:char('o')) { state.follow_route(cursor, :probing) }
   if ui.is_pressed(:char('p')) or ui.is_pressed(:escape) { state.back_to_map() }
 }
 

@@ -1,9 +1,17 @@
 // Walks a route that has been planned.
 part of routes
 
-// Following a route ends before a step that's left to the surveyor, or with what the last step
-// gave.
-pub type Outcome = stopped_before(Step) | ended_with(Event)
+// How a walk along a route ended.
+pub type Outcome =
+  | ended_with(Event)  // what its last step gave
+  | arrived_on(Snow)   // the route's last square, which it had just probed
+  | stopped_before(Step, Reason)
+
+// Why a walk stopped before a step.
+pub type Reason =
+  | left_to_surveyor  // It's of a kind that the walk wasn't asked to take.
+  | lapsed_meanwhile  // It was drawn as proven, but the probing took too long.
+  | too_thin(Snow)    // It's onto a probed bridge that won't hold by now.
 
 // Walks the route's proven steps, and its calm ones if asked to, as far as the first of another
 // kind.
@@ -19,9 +27,12 @@ pub fn follow(edit season: Game, route: [Step], takes_calm: Bool) -> Outcome {
     identical(season, by_hand(old season, route[..count]))
       and route[..count].all(step => may_take(step, takes_calm))
       and match result {
-        :stopped_before(next) => route.get(count) == next and not may_take(next, takes_calm)
+        :stopped_before(next, reason) => route.get(count) == next
+          and not may_take(next, takes_calm)
+          and reason is :left_to_surveyor
         :ended_with(:walked) => count == route.size or season.ending is not none
         :ended_with(event) => event is :fell(_, _)
+        :arrived_on(_) => false
       }
   }
 
@@ -33,7 +44,7 @@ pub fn follow(edit season: Game, route: [Step], takes_calm: Bool) -> Outcome {
     }
 
     is_taken = step.footing is :proven or (step.footing is :calm and takes_calm)
-    if not is_taken { return :stopped_before(step) }
+    if not is_taken { return :stopped_before(step, :left_to_surveyor) }
     event = season.walk(step.direction) catch _ { panic("a planned step was refused") }
     if event is not :walked or season.ending is not none { return :ended_with(event) }
   }
@@ -42,8 +53,8 @@ pub fn follow(edit season: Game, route: [Step], takes_calm: Bool) -> Outcome {
 }
 
 // Walks the route, and first probes each step that isn't called proven. There has to be the light
-// for that. Returns the step that it stopped before, if it did.
-pub fn probe_along(edit season: Game, route: [Step]) -> Step? {
+// for that.
+pub fn probe_along(edit season: Game, route: [Step]) -> Outcome {
   proved require joins_up(season.position, route)
 
   // Nobody falls, whatever the steps are called, and nothing is done off the route.
@@ -55,15 +66,26 @@ pub fn probe_along(edit season: Game, route: [Step]) -> Step? {
   claim any count in 0..=route.size {
     walked = probed_by_hand(old season, route[..count])
     season.position == end_of(old season.position, route[..count]) and match result {
-      some(next) => route.get(count) == next
+      :stopped_before(next, _) => route.get(count) == next
         and identical(season, ready_for(walked, next))
         and not season.is_proven(next.onto, season.time)
-      none => identical(season, walked) and (count == route.size or season.ending is not none)
+      :ended_with(_) | :arrived_on(_) =>
+        identical(season, walked) and (count == route.size or season.ending is not none)
     }
   }
 
+  // A reading in the outcome is of the right square, and a bridge that stops it wouldn't hold.
+  claim match result {
+    :ended_with(event) => event is :walked
+    :arrived_on(found) => season.probed.get(season.position) == found
+    :stopped_before(next, :too_thin(bridge)) =>
+      season.probed.get(next.onto) == bridge and not bridge.holds(season.time)
+    :stopped_before(next, reason) =>
+      reason is :lapsed_meanwhile and not season.probed.has(next.onto)
+  }
+
   // If it gets there, it's at the time that the planner gave.
-  claim if result is none and season.ending is none {
+  claim if result is not :stopped_before(_, _) and season.ending is none {
     season.time == old season.time + minutes_with_probing(route)
   }
 
@@ -71,10 +93,10 @@ pub fn probe_along(edit season: Game, route: [Step]) -> Step? {
   // hold, or the season ends.
   claim if forecast(old season, route) is :arrives(promised) {
     match result {
-      some(next) => not (old season.probed).has(next.onto)
+      :stopped_before(next, _) => not (old season.probed).has(next.onto)
         and season.probed.get(next.onto) is some(found)
         and not found.holds(season.time)
-      none => season.time == promised or season.ending is not none
+      :ended_with(_) | :arrived_on(_) => season.time == promised or season.ending is not none
     }
   }
 
@@ -93,10 +115,16 @@ pub fn probe_along(edit season: Game, route: [Step]) -> Step? {
     }
 
     // The route was judged without the hours of probing, so even a proven step may be so no longer.
-    if not season.is_proven(step.onto, season.time) { return step }
+    if not season.is_proven(step.onto, season.time) {
+      bridge = season.probed.get(step.onto) else return :stopped_before(step, :lapsed_meanwhile)
+      return :stopped_before(step, :too_thin(bridge))
+    }
+
     _ = season.walk(step.direction) catch _ { panic("a planned step was refused") }
-    if season.ending is not none { return none }
+    if season.ending is not none { return :ended_with(:walked) }
   }
 
-  none
+  was_probed = route.last() is some(last) and last.footing is not :proven
+  if was_probed and season.probed.get(season.position) is some(found) { return :arrived_on(found) }
+  :ended_with(:walked)
 }
