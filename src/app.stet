@@ -1,7 +1,6 @@
 // A season, and the state of the interface around it.
 import ./chart
-import ./day
-import ./game { Event, Game, Refusal }
+import ./game { Event, Game, Refusal, SleepCost }
 import ./glacier { Glacier }
 import ./grid { Direction, Grid, Spot, grid_of }
 import ./guide
@@ -17,7 +16,7 @@ pub type Mode =
   | aiming(Row)
   | planning(cursor: Spot)
   | watching(timelapse.Hour)
-  | confirming_sleep
+  | confirming_sleep(SleepCost)
   | confirming_quit
 
 pub data App {
@@ -96,13 +95,9 @@ pub fn App.back_to_map(edit self) {
   @message = journal.of_place(@season)
 }
 
-// Asks first if the night would use up a whole day or the bivouac, or end the season.
+// Asks first if the night would cost anything.
 pub fn App.turn_in(edit self) {
-  if @season.time > day.dawn and @season.is_at_hut() and @season.ending_tonight() is none {
-    @sleep()
-  } else {
-    @mode = :confirming_sleep
-  }
+  if @season.sleep_cost() is some(cost) { @mode = :confirming_sleep(cost) } else { @sleep() }
 }
 
 pub fn App.sleep(edit self) {

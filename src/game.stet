@@ -19,6 +19,9 @@ pub const rope_length = 12
 
 pub type Ending = home_safe | rope_worn_out | stranded | out_of_days
 
+// What the surveyor would lose by stopping for the night.
+pub type SleepCost = the_season | the_bivouac | the_whole_day
+
 // What came of an action.
 pub type Event =
   | walked
@@ -443,9 +446,16 @@ pub fn Game.service(edit self) -> Event {
 }
 
 // How the season would end if the surveyor stopped for the night here, or none if it would go on.
-pub fn Game.ending_tonight(self) -> Ending? {
+fn Game.ending_tonight(self) -> Ending? {
   if @is_last_day() { return :out_of_days }
   if @is_at_hut() or @has_bivouac { none } else { :stranded }
+}
+
+// The worst that a night would cost here and now, or none if it's an ordinary night at the hut.
+pub fn Game.sleep_cost(self) -> SleepCost? {
+  if @ending_tonight() is not none { return :the_season }
+  if not @is_at_hut() { return :the_bivouac }
+  if @time == day.dawn { :the_whole_day } else { none }
 }
 
 // The stakes are sighted at dawn, from wherever the surveyor spent the night.

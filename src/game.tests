@@ -103,6 +103,19 @@ test "the season ends with its last day" {
   expect game.ending == :out_of_days
 }
 
+test "a night costs the season, or else the bivouac, or else a day that hasn't been used" {
+  var game = Game.new(channel(45))
+  expect game.sleep_cost() == :the_whole_day
+  game.march(:east, 1)
+  expect game.sleep_cost() == :the_bivouac
+  _ = game.sleep()
+  expect game.sleep_cost() == :the_season
+  game.march(:west, 1)
+  expect game.sleep_cost() is none
+  for _ in 0..3 { _ = game.sleep() }
+  expect game.is_last_day() and game.sleep_cost() == :the_season
+}
+
 fn row_at(x: grid.Column, y: grid.Row) -> Row { Row { middle: Spot { x, y }, axis: :east_west } }
 
 test "a row of stakes is read the next morning, and not before" {

@@ -1,6 +1,6 @@
 // The words for what happens.
 import ./day { Time, clock }
-import ./game { Ending, Event, Game, Refusal }
+import ./game { Ending, Event, Game, Refusal, SleepCost }
 import ./grid { Axis, Spot }
 import ./notebook { Strain }
 import ./routes { Outcome, Step }
@@ -177,6 +177,12 @@ pub fn of_refusal(season: Game, refusal: Refusal) -> Text {
 // than the estimate.
 fn has_light_to_walk_home(season: Game) -> Bool {
   not season.is_at_hut() and season.time + routes.least_minutes_home(season) <= day.dusk
+}
+
+pub table sleep_question(cost: SleepCost) -> Str {
+  :the_season    => "Stopping now ends the season. Give up?"
+  :the_bivouac   => "Sleep out on the ice? You have fuel for only one such night."
+  :the_whole_day => "It's only dawn. Sleep the whole day away?"
 }
 
 pub fn of_ending(season: Game, ending: Ending) -> Text {

@@ -51,7 +51,9 @@ fn screen(edit state: App) {
     :aiming(row) => aiming(edit state, row)
     :planning(cursor) => planning(edit state, cursor)
     :watching(hour) => watching(edit state, hour)
-    :confirming_sleep => if confirms(edit state, sleep_question(state.season)) { state.sleep() }
+    :confirming_sleep(cost) => if confirms(edit state, journal.sleep_question(cost)) {
+      state.sleep()
+    }
     :confirming_quit => if confirms(edit state, "Quit? The season isn't saved.") { ui.quit() }
   }
 }
@@ -194,12 +196,6 @@ fn is_dismissed() -> Bool {
     or ui.is_pressed(:enter)
     or ui.is_pressed(:escape)
     or ui.is_pressed(:char('q'))
-}
-
-fn sleep_question(season: Game) -> Text {
-  if season.ending_tonight() is not none { return "Stopping now ends the season. Give up?" }
-  if season.is_at_hut() { return "It's only dawn. Sleep the whole day away?" }
-  "Sleep out on the ice? You have fuel for only one such night."
 }
 
 fn confirms(edit state: App, question: Str) -> Bool {
