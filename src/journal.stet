@@ -3,7 +3,7 @@ import ./day { Time, clock }
 import ./game { Ending, Event, Game, Refusal, SleepCost }
 import ./grid { Axis, Spot }
 import ./notebook { Strain }
-import ./routes { Outcome, Step }
+import ./routes { Outcome, Step, WayHome }
 import ./snow { Snow }
 
 pub const arrival =
@@ -159,7 +159,7 @@ fn of_snow(found: Snow, now: Time) -> Text {
 pub fn of_refusal(season: Game, refusal: Refusal) -> Text {
   match refusal {
     :season_over => "The season is over."
-    :too_dark if has_light_to_walk_home(season) =>
+    :too_dark if routes.has_light_to_walk_home(season) =>
       "There isn't enough daylight left for that, but there's still light to walk."
     :too_dark => "There isn't enough daylight left for that. Press z to stop for the night."
     :not_ice => "There's no glacier that way."
@@ -173,10 +173,14 @@ pub fn of_refusal(season: Game, refusal: Refusal) -> Text {
   }
 }
 
-// This agrees with the status line. A proven way there always ends by dusk, and is never quicker
-// than the estimate.
-fn has_light_to_walk_home(season: Game) -> Bool {
-  not season.is_at_hut() and season.time + routes.least_minutes_home(season) <= day.dusk
+// At its longest, this just fills the status line.
+pub fn of_way_home(way: WayHome) -> Text {
+  match way {
+    :at_hut => "At the hut"
+    :proven(minutes, leave_by) => "Hut {minutes} min, leave by {clock(leave_by)}"
+    :unproven(least_minutes) => "Hut {least_minutes}+ min, no way proven"
+    :season_over(least_minutes) => "Hut {least_minutes}+ min away"
+  }
 }
 
 pub table sleep_question(cost: SleepCost) -> Str {

@@ -256,10 +256,16 @@ fn Diary.minutes_home(self, leaving: Int) -> Int? {
 test "the way home is the quickest that's proven, and no later minute has any" {
   set_time_limit(120s)
   at_many_times(u32(each(0..12)), diary => {
-    way = way_home(diary.season)
-    expect way?.minutes == diary.minutes_home(diary.season.time)
-    starts = List.filled_by(1201 - diary.season.time, wait => diary.season.time + wait)
-    expect way?.leave_by == starts.last_where(time => diary.minutes_home(time) is not none)
+    season = diary.season
+    starts = List.filled_by(1201 - season.time, wait => season.time + wait)
+    quickest = diary.minutes_home(season.time)
+    last_start = starts.last_where(time => diary.minutes_home(time) is not none)
+    match way_home(season) {
+      :at_hut => expect quickest == 0 and last_start == 20 * 60
+      :proven(minutes, leave_by) => expect quickest == minutes and last_start == leave_by
+      :unproven(_) => expect quickest is none and last_start is none
+      :season_over(_) => panic("these two days never end a season")
+    }
   })
 }
 
@@ -267,7 +273,7 @@ test "the last start may be by a longer way than the quickest" {
   // Column 2 is only walked, in the morning, and then a way around it is probed.
   var season = Game.new(channel(90))
   for direction in [Direction.east, :east, :east] { _ = season.walk(direction) }
-  expect way_home(season) == WayHome { minutes: 15, leave_by: 11 * 60 + 54 }
+  expect way_home(season) == :proven(minutes: 15, leave_by: 11 * 60 + 54)
   _ = season.walk(:west)
   _ = season.walk(:west)
   _ = season.probe(:south)
@@ -279,7 +285,7 @@ test "the last start may be by a longer way than the quickest" {
   }
 
   _ = season.walk(:north)
-  expect way_home(season) == WayHome { minutes: 15, leave_by: 19 * 60 + 35 }
+  expect way_home(season) == :proven(minutes: 15, leave_by: 19 * 60 + 35)
 }
 
 const all_calm = grid_of(_ => some(Strain.calm))

@@ -240,8 +240,9 @@ fn header(season: Game) {
 fn footer(season: Game, message: Str) {
   rope = if season.holes.is_empty() { "sound" } else { "frayed" }
   bivouac = if season.has_bivouac { "packed" } else { "used" }
+  way_home = journal.of_way_home(routes.way_home(season))
   ui.row(gap: 1, () => {
-    ui.label("Stakes {season.stakes.carried}  Rope {rope}  Bivouac {bivouac}  {way_home(season)}")
+    ui.label("Stakes {season.stakes.carried}  Rope {rope}  Bivouac {bivouac}  {way_home}")
     ui.spacer()
     for site in season.sites() {
       badge = chart.instrument_tile(site.instrument, season.serviced.has(site.instrument))
@@ -250,16 +251,6 @@ fn footer(season: Game, message: Str) {
   })
 
   ui.column(height: :fixed(2), () => ui.text(message, style: bold))
-}
-
-// At its longest, this just fills the status line.
-fn way_home(season: Game) -> Text {
-  if season.is_at_hut() { return "At the hut" }
-
-  estimate = "Hut {routes.least_minutes_home(season)}+ min"
-  if season.ending is not none { return "{estimate} away" }
-  way = routes.way_home(season) else return "{estimate}, no way proven"
-  "Hut {way.minutes} min, leave by {day.clock(way.leave_by)}"
 }
 
 fn key_hints(hints: [(Text, Text)]) {

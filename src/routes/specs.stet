@@ -13,6 +13,13 @@ spec fn joins_up(start: Spot, steps: [Step]) -> Bool {
   }
 }
 
+proof fn no_shortcut(start: Spot, steps: [Step]) {
+  require joins_up(start, steps)
+  claim start.steps_to(end_of(start, steps)) <= steps.size
+
+  if steps.size > 0 { no_shortcut(start, steps[..steps.size - 1]) }
+}
+
 // The steps join up and end by 20:00, and each is judged for the time at which it would begin.
 spec fn is_route(
   start: Spot,
