@@ -109,7 +109,7 @@ pub fn App.sleep(edit self) {
 
 pub fn App.watch_stakes(edit self) {
   if @season.stakes.readings.is_empty() {
-    @message = "No stake has stood for a night yet."
+    @message = journal.nothing_to_watch
   } else {
     @mode = :watching(0)
   }

@@ -1,4 +1,5 @@
-// The words for what happens.
+// The words for what happens: every message and question, the captions under the map, and the way
+// home. The labels that are always there, such as the key hints, are in view.
 import ./day { Time, clock }
 import ./game { Ending, Event, Game, Refusal, SleepCost }
 import ./grid { Axis, Spot }
@@ -183,6 +184,18 @@ pub fn of_way_home(way: WayHome) -> Text {
   }
 }
 
+pub const nothing_to_watch = "No stake has stood for a night yet."
+
+pub const timelapse_advice =
+  "Where they spread apart, the ice is stretching, and crevasses open across the "
+    + "stretch. A slight or sideways pull may not show here, so check the map."
+
+pub fn timelapse_caption(hours: Int, magnification: Int) -> Text {
+  "Your stakes after {hours.with_noun("hour", "hours")}, with their drift magnified {magnification} times."
+}
+
+pub const quit_question = "Quit? The season isn't saved."
+
 pub table sleep_question(cost: SleepCost) -> Str {
   :the_season    => "Stopping now ends the season. Give up?"
   :the_bivouac   => "Sleep out on the ice? You have fuel for only one such night."
@@ -197,4 +210,8 @@ pub fn of_ending(season: Game, ending: Ending) -> Text {
     :stranded => "Night falls and there's no fuel. You're flown out, {tally}."
     :out_of_days => "The winter storms arrive before you're done, with {tally}."
   }
+}
+
+pub fn last_map_caption(seed: u32) -> Text {
+  "Glacier {seed} without its snow: the crevasses, in the ice that stretches."
 }

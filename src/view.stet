@@ -54,7 +54,7 @@ fn screen(edit state: App) {
     :confirming_sleep(cost) => if confirms(edit state, journal.sleep_question(cost)) {
       state.sleep()
     }
-    :confirming_quit => if confirms(edit state, "Quit? The season isn't saved.") { ui.quit() }
+    :confirming_quit => if confirms(edit state, journal.quit_question) { ui.quit() }
   }
 }
 
@@ -175,15 +175,8 @@ fn planning(edit state: App, cursor: Spot) {
 
 fn watching(edit state: App, hour: timelapse.Hour) {
   picture(state.season, (edit frame) => timelapse.draw(edit frame, state.season, hour))
-  times = timelapse.magnification(state.season)
-  ui.label(
-    "Your stakes after {hour.with_noun("hour", "hours")}, with their drift magnified {times} times."
-  )
-  footer(
-    state.season,
-    "Where they spread apart, the ice is stretching, and crevasses open across the "
-      + "stretch. A slight or sideways pull may not show here, so check the map.",
-  )
+  ui.label(journal.timelapse_caption(hour, timelapse.magnification(state.season)))
+  footer(state.season, journal.timelapse_advice)
   key_hints([("Space", "back to the map"), ("v", "view it again")])
 
   if hour < timelapse.hours and ui.every("drift", 90ms) { state.mode = :watching(hour + 1) }
@@ -208,7 +201,7 @@ fn confirms(edit state: App, question: Str) -> Bool {
 
 fn season_over(edit state: App, ending: game.Ending) {
   picture(state.season, (edit frame) => chart.draw(edit frame, state.season, state.strains))
-  ui.label("Glacier {state.seed} without its snow: the crevasses, in the ice that stretches.")
+  ui.label(journal.last_map_caption(state.seed))
   footer(state.season, journal.of_ending(state.season, ending))
   key_hints([("n", "next glacier"), ("q", "quit")])
   if ui.is_pressed(:char('n')) { state = App.new(state.seed +% 1) }
