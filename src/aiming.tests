@@ -3,7 +3,7 @@ import ./grid { Spot }
 import ./notebook
 import ./play { on, on_channel, on_glacier_3 }
 import ./samples { still_sheet }
-import ./stakes { Row }
+import ./stakes { StakeRow }
 
 test "a row is aimed, planted, read and gathered" {
   expect on_channel("rlllll").shows("@  ▼   ▼  [▼R! ▼   ▼      ░░")
@@ -37,7 +37,7 @@ test "rows as far apart as the screen advises show all of the ice between them" 
   side = grid.across(axis)
   var play = on(still_sheet())
   for aside in [0, gap] {
-    _ = play.state.season.plant(Row {
+    _ = play.state.season.plant(StakeRow {
       middle: Spot { x: 20 + aside * side.dx, y: 10 + aside * side.dy },
       axis,
     })

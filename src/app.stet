@@ -7,13 +7,13 @@ import ./guide
 import ./journal
 import ./notebook { Strain }
 import ./routes
-import ./stakes { Row }
+import ./stakes { StakeRow }
 import ./timelapse
 
 pub type Mode =
   | reading_guide(guide.Page)
   | playing
-  | aiming(Row)
+  | aiming(StakeRow)
   | planning(cursor: Spot)
   | watching(timelapse.Hour)
   | confirming_sleep(SleepCost)
@@ -42,14 +42,16 @@ pub fn App.act(edit self, action: fn(edit Game) -> Event fails Refusal) {
   @message = journal.of_event(@season, event)
 }
 
-pub fn App.start_aiming(edit self) { @aim(Row { middle: @season.position, axis: :east_west }) }
-
-pub fn App.move_row(edit self, row: Row, direction: Direction) {
-  middle = row.middle.next(direction) else return
-  @aim(Row { ..row, middle })
+pub fn App.start_aiming(edit self) {
+  @aim(StakeRow { middle: @season.position, axis: :east_west })
 }
 
-fn App.aim(edit self, row: Row) {
+pub fn App.move_row(edit self, row: StakeRow, direction: Direction) {
+  middle = row.middle.next(direction) else return
+  @aim(StakeRow { ..row, middle })
+}
+
+fn App.aim(edit self, row: StakeRow) {
   @mode = :aiming(row)
   shading = chart.shading(@season, @strains, row.middle)
   @message = journal.of_square(@season, row.middle, shading) else journal.aiming_advice(@season)

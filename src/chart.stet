@@ -8,7 +8,7 @@ import ./grid { Axis, Direction, Grid, Spot }
 import ./notebook { Strain }
 import ./routes { Footing, Step }
 import ./snow { Snow }
-import ./stakes { Row }
+import ./stakes { StakeRow }
 
 pub const square_width = 2
 
@@ -28,7 +28,7 @@ const hut = tile("H ", white, :numbered(124))
 const hole = tile("><", white, ink)
 const fresh_snow = tile("  ", ink, snow_white)
 const calm = tile(". ", :numbered(71), :numbered(194))
-const doubtful = tile("? ", :numbered(179), :numbered(230))
+const unsure = tile("? ", :numbered(179), :numbered(230))
 
 table hatch(run: Axis) -> Str {
   :east_west   => "──"
@@ -55,7 +55,7 @@ pub fn draw(edit frame: Frame, season: Game, strains: Grid<Strain?>) {
 }
 
 // The map with a row that's about to be planted, and with the ice beyond the rope in shadow.
-pub fn draw_aim(edit frame: Frame, season: Game, strains: Grid<Strain?>, row: Row) {
+pub fn draw_aim(edit frame: Frame, season: Game, strains: Grid<Strain?>, row: StakeRow) {
   plantable = season.plantable(row)
   for spot in grid.spots {
     var run = square(season, spot, strains.at(spot))
@@ -133,7 +133,7 @@ fn square(season: Game, spot: Spot, strain: Strain?) -> Run {
   shade = match strain {
     none => fresh_snow
     some(:calm) => calm
-    some(:doubtful) => doubtful
+    some(:unsure) => unsure
     some(:breaking(run)) => breaking(run)
   }
 
@@ -156,7 +156,7 @@ fn cover(season: Game, spot: Spot) -> Run? {
     return instrument_tile(site.instrument, season.serviced.has(site.instrument))
   }
 
-  if season.revealed() is some(truth) { return bare_ice(truth, spot, season.tracks.has(spot)) }
+  if season.revealed() is some(truth) { return bare_ice(truth, spot, season.footprints.has(spot)) }
   found = try season.probed.get(spot)
   if found.is_bridge { bridge(found, season.time) } else { none }
 }
@@ -164,9 +164,9 @@ fn cover(season: Game, spot: Spot) -> Run? {
 // What the surveyor has left on a square, or written on it. A lone mark leaves room for the
 // shading's symbol, which goes after an o, since ─o would read as a figure.
 fn marking(season: Game, spot: Spot, symbol: Char) -> (Text, Color)? {
-  footing: Char? = if season.probed.has(spot) {
+  visit_mark: Char? = if season.probed.has(spot) {
     'o'
-  } else if season.tracks.has(spot) {
+  } else if season.footprints.has(spot) {
     if season.is_proven(spot, season.time) { '•' } else { '×' }
   } else {
     none
@@ -174,10 +174,10 @@ fn marking(season: Game, spot: Spot, symbol: Char) -> (Text, Color)? {
 
   if season.stakes.planted.has(spot) {
     color = if season.stakes.readings.has(spot) { stake_red } else { faint_ink }
-    return ("{footing else symbol}¶", color)
+    return ("{visit_mark else symbol}¶", color)
   }
 
-  if footing is some(mark) { return ("{mark}{symbol}", ink) }
+  if visit_mark is some(mark) { return ("{mark}{symbol}", ink) }
   growth = try notebook.gap_growth(season.stakes.readings, spot)
   (gap_label(growth), if growth >= crevasses.breaking_stretch { stake_red } else { deep_blue })
 }
@@ -200,21 +200,25 @@ pub fn bridge(found: Snow, now: Time) -> Run {
 }
 
 // The square with its snow gone, once the season is over.
-fn bare_ice(truth: Glacier, spot: Spot, is_tracked: Bool) -> Run {
+fn bare_ice(truth: Glacier, spot: Spot, has_footprint: Bool) -> Run {
   if truth.ice.crevasses.get(spot) is some(run) {
-    text = if is_tracked { "{hatch(run).char_list()[0]}•" } else { hatch(run) }
+    text = if has_footprint { "{hatch(run).char_list()[0]}•" } else { hatch(run) }
     return tile(text, white, deep_blue)
   }
 
   is_stretching = crevasses.crack_line(truth.ice.flow, spot) is not none
-  tile(if is_tracked { "• " } else { "  " }, ink, :numbered(if is_stretching { 153 } else { 195 }))
+  tile(
+    if has_footprint { "• " } else { "  " },
+    ink,
+    :numbered(if is_stretching { 153 } else { 195 }),
+  )
 }
 
 // This just fills the screen's width.
 pub fn legend() -> List<Run> {
   explained([
     (calm, "calm"),
-    (doubtful, "unsure"),
+    (unsure, "unsure"),
     (breaking(:rising), "stretching"),
     (tile("¶ ", stake_red, snow_white), "stake"),
     (tile("o ", ink, snow_white), "solid"),

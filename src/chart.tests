@@ -2,7 +2,7 @@ import random
 import ./flow { Drift }
 import ./grid { grid_of }
 import ./samples { channel, column, sheet }
-import ./stakes { Row }
+import ./stakes { StakeRow }
 
 fn drawn(season: Game) -> Frame {
   var frame = Frame.new((80, 17))
@@ -18,12 +18,12 @@ fn hut_row(season: Game) -> Text {
 // The first character of a square.
 fn symbol(lines: [Str], spot: Spot) -> Char { lines[spot.y].char_list().get(2 * spot.x) else ' ' }
 
-test "the map shows tracks, probes and stakes, and the gaps' growth the next day" {
+test "the map shows footprints, probes and stakes, and the gaps' growth the next day" {
   var season = Game.new(channel(55))
   expect hut_row(season) == "@           R!      "
   for _ in 0..3 { _ = season.walk(:east) }
   _ = season.probe(:west)
-  _ = season.plant(Row { middle: column(5), axis: :east_west })
+  _ = season.plant(StakeRow { middle: column(5), axis: :east_west })
   expect hut_row(season) == "H •¶o @    ¶R! ¶   ¶"
   _ = season.sleep()
   expect hut_row(season) == "H •¶o?@ +8?¶R!?¶±0?¶"
@@ -52,7 +52,7 @@ expect [-100, -99, -9, 49, 50, 100].map(gap_label) == ["--", "-9", "±0", "+4", 
 fn surveyed(take truth: Glacier) -> Game {
   var season = Game.new(truth)
   for y in [10, 12] {
-    _ = season.plant(Row { middle: Spot { x: 20, y }, axis: :east_west })
+    _ = season.plant(StakeRow { middle: Spot { x: 20, y }, axis: :east_west })
   }
 
   _ = season.sleep()
@@ -77,7 +77,7 @@ test "the hatching runs across the pull, both as estimated and as revealed" {
 // Walks at random, on any snow that holds, and stops once it has crossed three bridges.
 fn wander(edit season: Game, truth: Glacier) {
   var rng = random.new(0)
-  while season.tracks.count((spot, _) => truth.ice.crevasses.has(spot)) < 3
+  while season.footprints.count((spot, _) => truth.ice.crevasses.has(spot)) < 3
       or truth.ice.crevasses.has(season.position) {
     direction = grid.Direction.all[rng.below(4)]
     ahead = season.position.next(direction) else continue
@@ -124,7 +124,7 @@ test "ice that moves as one is calm between two rows, and unsure along just one"
   expect symbol(drawn(surveyed(truth)).text().lines(), Spot { x: 21, y: 9 }) == '.'
 
   var season = Game.new(truth)
-  _ = season.plant(Row { middle: Spot { x: 20, y: 10 }, axis: :east_west })
+  _ = season.plant(StakeRow { middle: Spot { x: 20, y: 10 }, axis: :east_west })
   _ = season.sleep()
   expect symbol(drawn(season).text().lines(), Spot { x: 21, y: 9 }) == '?'
 }

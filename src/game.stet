@@ -6,7 +6,7 @@ import ./day { Time }
 import ./glacier { Glacier, Instrument, Site }
 import ./grid { Direction, Spot }
 import ./snow { Depth, Snow }
-import ./stakes { Row, Stakes }
+import ./stakes { StakeRow, Stakes }
 import ./valley { Terrain }
 
 pub const last_day = 5
@@ -53,7 +53,7 @@ pub type Game {
   pub readonly time: Time = day.dawn,
   pub readonly probed: Map<Spot, Snow> = Map(),
   // The squares that have been stepped onto, and the most snow that a bridge needed at those steps.
-  pub readonly tracks: Map<Spot, Depth> = Map(),
+  pub readonly footprints: Map<Spot, Depth> = Map(),
   // The bridges that the surveyor has fallen through.
   pub readonly holes: Set<Spot> = Set(),
   pub readonly stakes: Stakes = Stakes.new(),
@@ -64,7 +64,7 @@ pub type Game {
   // Every probe reading on the map is still true.
   claim every spot, reading in @probed { is_true_snow(@glacier, spot, reading) }
   // A bridge under a footprint has at least the snow that it needed then.
-  claim every spot, needed in @tracks {
+  claim every spot, needed in @footprints {
     not @glacier.ice.crevasses.has(spot) or @glacier.snow_depth.at(spot) >= needed
   }
   // The hut and the instruments need no probing.
@@ -91,7 +91,7 @@ pub type Game {
     @position == old @position and identical(@holes, old @holes)
   }
   // Only a step leaves a footprint, and nothing wipes one out.
-  claim every method except [walk] { identical(@tracks, old @tracks) }
+  claim every method except [walk] { identical(@footprints, old @footprints) }
   // Only a step or a night can end the season, and so reveal the glacier.
   claim every method except [walk, fall_into, sleep] { @ending == old @ending }
   // An instrument counts only if the surveyor went there and serviced it.
@@ -153,9 +153,9 @@ pub fn Game.revealed(self) -> read Glacier? {
 }
 
 // The weakest snow that could lie under a footprint, if that's all that is known of this square.
-pub fn Game.footprint(self, spot: Spot) -> Snow? {
+pub fn Game.weakest_snow(self, spot: Spot) -> Snow? {
   if @holes.has(spot) or @probed.has(spot) or @is_landmark(spot) { return none }
-  Snow { depth: try @tracks.get(spot), is_bridge: true }
+  Snow { depth: try @footprints.get(spot), is_bridge: true }
 }
 
 fn Game.is_landmark(self, spot: Spot) -> Bool { spot == @glacier.hut or @site_at(spot) is not none }
@@ -172,7 +172,7 @@ pub fn Game.is_proven(self, spot: Spot, time: Time) -> Bool {
   }
 
   if @is_barred(spot, time) { return false }
-  if @footprint(spot) is some(weakest) { return weakest.holds(time) }
+  if @weakest_snow(spot) is some(weakest) { return weakest.holds(time) }
   @is_landmark(spot) or @probed.has(spot)
 }
 
@@ -252,7 +252,7 @@ pub fn Game.walk(edit self, direction: Direction) -> Event {
   if not @glacier.snow(target).holds(@time) { return @fall_into(target) }
 
   needed = snow.depth_needed(@time)
-  @tracks[target] = max(needed, @tracks.get(target) else needed)
+  @footprints[target] = max(needed, @footprints.get(target) else needed)
   @time = arrival
   @position = target
   if @is_at_hut() and @is_work_done() { @ending = :home_safe }
@@ -324,7 +324,7 @@ spec fn Game.needs_stake(self, spot: Spot) -> Bool {
 }
 
 // The squares of this row that would get a stake.
-pub fn Game.plantable(self, row: Row) -> List<Spot> {
+pub fn Game.plantable(self, row: StakeRow) -> List<Spot> {
   var spots = row.spots().filter(spot => {
     @terrain(spot) is :ice
       and not @holes.has(spot)
@@ -336,7 +336,7 @@ pub fn Game.plantable(self, row: Row) -> List<Spot> {
   spots
 }
 
-pub fn Game.plant(edit self, row: Row) -> Event {
+pub fn Game.plant(edit self, row: StakeRow) -> Event {
   claim if fails { identical(self, old self) }
 
   // A stake goes only into unmeasured ice that's in the row and in reach, and none comes out.

@@ -116,7 +116,9 @@ test "a night costs the season, or else the bivouac, or else a day that hasn't b
   expect game.is_last_day() and game.sleep_cost() == :the_season
 }
 
-fn row_at(x: grid.Column, y: grid.Row) -> Row { Row { middle: Spot { x, y }, axis: :east_west } }
+fn row_at(x: grid.Column, y: grid.Row) -> StakeRow {
+  StakeRow { middle: Spot { x, y }, axis: :east_west }
+}
 
 test "a row of stakes is read the next morning, and not before" {
   var game = Game.new(channel(45))
@@ -151,7 +153,7 @@ test "no job gives a reading before the night, and an ending gives none either" 
 
 test "a row leaves out rock, squares beyond the rope, and those that are already measured" {
   var game = Game.new(channel(45))
-  crossways = Row { middle: column(3), axis: :north_south }
+  crossways = StakeRow { middle: column(3), axis: :north_south }
   expect game.plant(crossways) == :planted(1)
   expect game.plant(crossways) fails :nowhere_to_plant
   expect game.plantable(row_at(14, 8)) == [column(10), column(12)]
@@ -182,9 +184,9 @@ test "the stakes run out, and only those within the rope's reach can be recovere
 test "a row has five stakes, two squares apart, whichever way it's turned" {
   game = Game.new(still_sheet())
   middle = Spot { x: 20, y: 10 }
-  expect game.plantable(Row { middle, axis: :east_west })
+  expect game.plantable(StakeRow { middle, axis: :east_west })
     == [16, 18, 20, 22, 24].map(x => Spot { x, y: 10 })
-  expect game.plantable(Row { middle, axis: :north_south })
+  expect game.plantable(StakeRow { middle, axis: :north_south })
     == [6, 8, 10, 12, 14].map(y => Spot { x: 20, y })
 }
 
@@ -239,5 +241,5 @@ test "a footprint that has become a hole is barred, even in the morning" {
   game.wait_until(day.noon + day.step_time)
   expect game.position == column(5) and game.walk(:west) is :fell(_, _)
   expect game.is_barred(column(4), day.dawn) and not game.is_proven(column(4), day.dawn)
-  expect game.footprint(column(4)) is none
+  expect game.weakest_snow(column(4)) is none
 }

@@ -45,7 +45,7 @@ pub fn of_square(season: Game, spot: Spot, shading: Strain?) -> Text? {
 fn of_strain(strain: Strain) -> Text {
   match strain {
     :calm => "The ice looks calm."
-    :doubtful => "You're unsure of the ice here."
+    :unsure => "You're unsure of the ice here."
     :breaking(run) => "The ice is stretching: crevasses should run {bearing(run)}."
   }
 }
@@ -65,7 +65,7 @@ fn distance(millimeters: Int, forward: Str, backward: Str) -> Text {
 // just fills the message's two lines.
 pub fn of_plan(season: Game, cursor: Spot, route: List<Step>?) -> Text {
   summary = of_route(season, cursor, route)
-  weakest = season.footprint(cursor) else return summary
+  weakest = season.weakest_snow(cursor) else return summary
   hours = if weakest.fails_from() is some(limit) { "until {clock(limit)} each" } else { "all" }
   "{summary} This footprint is proven {hours} day."
 }

@@ -1,12 +1,12 @@
 import ./flow { Drift }
 import ./samples { sheet }
-import ./stakes { Row }
+import ./stakes { StakeRow }
 
 // What's said of a stake that has stood for a night on ice with this drift.
 fn reading(east: i32, south: i32) -> Text? {
   middle = Spot { x: 20, y: 10 }
   var season = Game.new(sheet(_ => Drift { east, south }))
-  _ = season.plant(Row { middle, axis: :east_west })
+  _ = season.plant(StakeRow { middle, axis: :east_west })
   expect of_square(season, middle, none) == "This stake will be read at dawn."
   _ = season.sleep()
   of_square(season, middle, none)

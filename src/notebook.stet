@@ -4,7 +4,7 @@ import ./flow { Drift }
 import ./grid { Axis, Spot, across }
 
 // `breaking` holds the way that crevasses should run there.
-pub type Strain = calm | doubtful | breaking(Axis)
+pub type Strain = calm | unsure | breaking(Axis)
 
 // This leaves a wide margin, since the stretch can change between one stake and the next.
 const calm_stretch = 25.0
@@ -33,7 +33,7 @@ pub fn strain(readings: Map<Spot, Drift>, spot: Spot) -> Strain? {
   stretch = fitted_stretch(samples, axis)
   is_measured_breaking = gap_growth(readings, spot) is some(growth) and growth >= breaking_stretch
   if is_measured_breaking or stretch >= F64(breaking_stretch) { return :breaking(across(axis)) }
-  if stretch < calm_stretch and covers_an_area(samples) { :calm } else { :doubtful }
+  if stretch < calm_stretch and covers_an_area(samples) { :calm } else { :unsure }
 }
 
 // A stake near the square in question, which is at (0, 0).

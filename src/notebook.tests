@@ -1,7 +1,7 @@
 import random
 import ./game { Game }
 import ./glacier { Glacier }
-import ./stakes { Row }
+import ./stakes { StakeRow }
 
 // Readings along these rows, on ice whose eastward speed grows with each square east and south.
 fn read_rows(rows: [Int], per_column: Int, per_row: Int) -> Map<Spot, Drift> {
@@ -25,7 +25,7 @@ test "one row that drifts apart shows crevasses across it" {
 }
 
 test "it takes a second row to tell calm ice from sheared ice" {
-  expect strain(read_rows([8], 0, each(0, 60)), between_stakes) == :doubtful
+  expect strain(read_rows([8], 0, each(0, 60)), between_stakes) == :unsure
   second_row = each(9, 10, 11, 12)
   expect strain(read_rows([8, second_row], 0, 0), between_stakes) == :calm
   expect strain(read_rows([8, second_row], 0, 60), between_stakes) == :breaking(:rising)
@@ -106,7 +106,7 @@ fn Survey.add(edit self, truth: Glacier, aims: [Aim]) {
   var season = Game.new(truth)
   for aim in aims {
     middle = truth.hut.offset(aim.east, -aim.north) else continue
-    _ = season.plant(Row { middle, axis: aim.axis }) catch :nowhere_to_plant { continue }
+    _ = season.plant(StakeRow { middle, axis: aim.axis }) catch :nowhere_to_plant { continue }
   }
 
   _ = season.sleep()
@@ -119,7 +119,7 @@ fn Survey.add(edit self, truth: Glacier, aims: [Aim]) {
         if is_among(staked, spot) { @among.add(is_cracked) } else { @outside.add(is_cracked) }
       }
       some(:breaking(_)) => @breaking.add(is_cracked)
-      some(:doubtful) | none => {}
+      some(:unsure) | none => {}
     }
   }
 }

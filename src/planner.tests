@@ -154,7 +154,7 @@ test "the planner's message fits its two lines, however many steps there are of 
   )
 
   var play = on_glacier_3("kkj")
-  footprint = play.state.season.tracks.keys()[1]
+  footprint = play.state.season.footprints.keys()[1]
   goal = each(footprint, play.state.season.sites()[0].spot)
   step = Step { direction: :north, onto: footprint, footing: :proven }
   route = List.filled(calm, Step { ..step, footing: :calm })

@@ -4,7 +4,7 @@ import ./game { Game }
 import ./glacier { Glacier }
 import ./grid { Direction, Grid, Spot, grid_of }
 import ./notebook { Strain }
-import ./stakes { Row }
+import ./stakes { StakeRow }
 
 // `all_knowing` is the exception. It's told which squares hold all day.
 type Method = reckless | probing | surveying | all_knowing(Grid<Bool>)
@@ -32,7 +32,7 @@ fn Player.trusts(self, spot: Spot) -> Bool {
     or spot == @game.hut()
     or @game.site_at(spot) is not none
     or @game.probed.has(spot)
-    or @game.tracks.has(spot)
+    or @game.footprints.has(spot)
     or @strains.at(spot) == :calm
 }
 
@@ -85,13 +85,13 @@ fn Player.follow(edit self, route: [Step]) {
 fn Player.survey(edit self, route: [Step]) -> Bool {
   unknown = route
     .map(step => step.to)
-    .filter(spot => not @trusts(spot) and @strains.at(spot) is none | some(:doubtful))
+    .filter(spot => not @trusts(spot) and @strains.at(spot) is none | some(:unsure))
   if unknown.size < 3 { return false }
   _ = @game.gather() catch :nothing_to_gather {}
   wanted = Set.of(grid.spots.filter(spot => unknown.any(other => other.steps_to(spot) <= 4)))
   rows = grid.spots
     .filter(spot => spot.x % 2 == 0 and spot.y % 3 == 2)
-    .map(middle => Row { middle, axis: :east_west })
+    .map(middle => StakeRow { middle, axis: :east_west })
   for planted in 0..3 {
     row = rows.max_by(each => @game.plantable(each).count(spot => wanted.has(spot))) else break
     if @game.plantable(row).count(spot => wanted.has(spot)) < 2 { return planted > 0 }

@@ -17,5 +17,5 @@ pub fn footing_at(season: Game, strains: Grid<Strain?>, spot: Spot, time: Time) 
   if season.is_barred(spot, time) { return none }
   if season.is_proven(spot, time) { return :proven }
   if season.terrain(spot) is :ice and strains.at(spot) == :calm { return :calm }
-  if season.tracks.has(spot) { :lapsed } else { none }
+  if season.footprints.has(spot) { :lapsed } else { none }
 }

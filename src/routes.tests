@@ -4,7 +4,7 @@ import ./glacier { Glacier }
 import ./grid { grid_of }
 import ./samples { channel, column, still_sheet }
 import ./snow { Snow }
-import ./stakes { Row }
+import ./stakes { StakeRow }
 
 type Diary {
   season: Game,
@@ -90,7 +90,7 @@ fn Diary.walk(edit self, direction: Direction) {
 fn Diary.wander(edit self, truth: Glacier, edit rng: Rng) {
   direction = Direction.all[rng.below(5) % 4]
   if rng.chance(0.1) {
-    _ = @season.plant(Row { middle: @season.position, axis: :east_west }) catch _ {}
+    _ = @season.plant(StakeRow { middle: @season.position, axis: :east_west }) catch _ {}
   }
 
   for _ in 0..rng.between(1, 4) {
@@ -109,7 +109,7 @@ fn at_many_times(seed: u32, look: fn(Diary) fails game.Refusal) {
   var rng = random.new(seed)
   truth = Glacier.new(seed)
   calm_share = rng.float()
-  strains = grid_of(_ => some(if rng.chance(calm_share) { Strain.calm } else { Strain.doubtful }))
+  strains = grid_of(_ => some(if rng.chance(calm_share) { Strain.calm } else { Strain.unsure }))
   var diary = Diary { season: Game.new(truth), strains }
   for _ in 0..2 {
     bedtime = rng.between(13 * 60, 20 * 60 - 5)
@@ -128,7 +128,7 @@ test "the route to any square is as good as the best of all walks" {
   at_many_times(u32(each(0..40)), diary => {
     scores = diary.scores()
     for goal in grid.spots {
-      if not diary.season.tracks.has(goal) and (goal.x + 3 * goal.y) % 11 != 0 { continue }
+      if not diary.season.footprints.has(goal) and (goal.x + 3 * goal.y) % 11 != 0 { continue }
       route = best(diary.season, diary.strains, goal)
       expect route.map(steps => diary.score_of(steps, goal)) == scores.get(goal)
     }
@@ -211,7 +211,7 @@ test "probing along a route is making its probes and steps by hand, and never fa
   for seed in 0..12 {
     at_many_times(u32(seed), diary => {
       for goal in grid.spots {
-        if not diary.season.tracks.has(goal) and (goal.x + 3 * goal.y) % 7 != 0 { continue }
+        if not diary.season.footprints.has(goal) and (goal.x + 3 * goal.y) % 7 != 0 { continue }
         route = best(diary.season, diary.strains, goal) else continue
         (lapsed, calm, steps) = diary.score_of(route, goal)
         arrival = diary.season.time + 5 * steps + 60 * (lapsed + calm)

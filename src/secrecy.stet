@@ -70,7 +70,7 @@ pub fn sleeping_hides_the_rest(edit one: Game, edit other: Game) -> ProofOnly<Bo
 }
 
 // Planting, gathering and servicing tell nothing at all.
-pub fn planting_hides_all(edit one: Game, edit other: Game, row: Row) -> ProofOnly<Bool>
+pub fn planting_hides_all(edit one: Game, edit other: Game, row: StakeRow) -> ProofOnly<Bool>
     fails nothing {
   proved require look_alike(one, other)
   claim result
@@ -101,7 +101,7 @@ pub fn servicing_hides_all(edit one: Game, edit other: Game) -> ProofOnly<Bool> 
 // Routes, times and marks are worked out from these answers and the season's public fields.
 pub proof fn judging_steps_hides_all(one: Game, other: Game, spot: Spot, time: Time) {
   require look_alike(one, other)
-  claim one.footprint(spot) == other.footprint(spot)
+  claim one.weakest_snow(spot) == other.weakest_snow(spot)
     and one.is_barred(spot, time) == other.is_barred(spot, time)
     and one.is_proven(spot, time) == other.is_proven(spot, time)
 }

@@ -7,7 +7,7 @@ import ./grid { Axis, Spot, grid_of }
 import ./notebook { Strain }
 import ./play { Play, Square, on, square_on }
 import ./samples { sheet }
-import ./stakes { Row }
+import ./stakes { StakeRow }
 
 table Look | tint: u8 | symbol: Str | words: Str {
   calm     | 194      | "."         | "calm"
@@ -20,7 +20,7 @@ table Look | tint: u8 | symbol: Str | words: Str {
 
 table look_of(strain: Strain) -> Look {
   :calm                   => :calm
-  :doubtful               => :unsure
+  :unsure                 => :unsure
   :breaking(:east_west)   => :level
   :breaking(:north_south) => :upright
   :breaking(:rising)      => :rising
@@ -30,7 +30,7 @@ table look_of(strain: Strain) -> Look {
 // What the screen says when the aim is moved onto this square.
 fn words_for(take play: Play, spot: Spot) -> Text {
   (x, key) = if spot.x == 0 { (1, "h") } else { (spot.x - 1, "l") }
-  play.state.mode = :aiming(Row { middle: Spot { ..spot, x }, axis: :east_west })
+  play.state.mode = :aiming(StakeRow { middle: Spot { ..spot, x }, axis: :east_west })
   play.press(key)
   expect play.message() == play.state.message  // None of it is cut off.
   play.message()
@@ -59,7 +59,7 @@ fn check_square(play: Play, spot: Spot) -> Look? {
   if has_stake { marks.push("¶") }
   if season.probed.has(spot) {
     marks.push("o")
-  } else if season.tracks.has(spot) {
+  } else if season.footprints.has(spot) {
     marks.push(if season.is_proven(spot, season.time) { "•" } else { "×" })
   }
 
@@ -79,14 +79,14 @@ test "any shading can be learned without colors, whatever has been done on its s
   var play = on(truth, each("", unread, read, gathered, figure))
   (walked, probed) = ("kkj", "kw")
   lapsed = "{walked}adhwahwa"  // Six probes of other squares take until the afternoon.
-  footing = each("", walked, probed, "{probed}kj", lapsed)
-  play.press(footing)
+  visit = each("", walked, probed, "{probed}kj", lapsed)
+  play.press(visit)
 
-  strain = each([Strain.calm, Strain.doubtful] + Axis.all.map(run => Strain.breaking(run)))
+  strain = each([Strain.calm, Strain.unsure] + Axis.all.map(run => Strain.breaking(run)))
   play.state.strains = grid_of(_ => strain)
   play.redraw()
   expect check_square(play, spot) == look_of(strain)
-  expect square_on(play.screen, spot).text.contains("×") == (footing == lapsed)
+  expect square_on(play.screen, spot).text.contains("×") == (visit == lapsed)
 }
 
 test "on a real glacier, aiming names the shading of just the squares that are tinted" {

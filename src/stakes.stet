@@ -5,9 +5,9 @@ import ./grid { Axis, Spot }
 pub const stake_count = 30
 
 // A line of five stakes, with a square between each and the next.
-pub data Row { middle: Spot, axis: Axis }
+pub data StakeRow { middle: Spot, axis: Axis }
 
-pub fn Row.spots(self) -> List<Spot> {
+pub fn StakeRow.spots(self) -> List<Spot> {
   [-4, -2, 0, 2, 4].filter_map(along => @middle.offset(along * @axis.dx, along * @axis.dy))
 }
 

@@ -4,13 +4,13 @@ import ./flow { Flow }
 import ./glacier { Glacier }
 import ./play { Play, on, on_channel, on_glacier_3 }
 import ./samples { sheet, still_sheet }
-import ./stakes { Row }
+import ./stakes { StakeRow }
 import ./valley { Terrain }
 
 // The square that a lone stake at (20, 4) is drawn in, on ice with this drift.
 fn drawn_at(drift: Drift, hour: Hour) -> Spot? {
   var season = Game.new(sheet(_ => drift)), frame = Frame.new((80, 17))
-  expect season.plant(Row { middle: Spot { x: 20, y: 4 }, axis: :east_west }) == :planted(1)
+  expect season.plant(StakeRow { middle: Spot { x: 20, y: 4 }, axis: :east_west }) == :planted(1)
   _ = season.sleep()
   draw(edit frame, season, hour)
   for y, line in frame.text().lines() {
@@ -35,7 +35,7 @@ test "the magnification is 100, or as much as there's room for" {
   (east, times, x) = each((1000, 100, 25), (3899, 100, 39), (3900, 99, 39), (7000, 55, 39))
   drift = Drift { east: i32(east), south: 0 }
   var season = Game.new(sheet(_ => drift))
-  _ = season.plant(Row { middle: Spot { x: 20, y: 4 }, axis: :east_west })
+  _ = season.plant(StakeRow { middle: Spot { x: 20, y: 4 }, axis: :east_west })
   _ = season.sleep()
   expect magnification(season) == times
   expect drawn_at(drift, 24) == Spot { x, y: 4 }
@@ -55,7 +55,7 @@ test "a stake stays in view all day, wherever it stands and however it drifts" (
   var rng = random.new(0), frame = Frame.new((80, 17))
   var season =
     Game.new(Glacier { ..still_sheet(), terrain, ice: CrackedIce.new(flow, edit rng), hut: spot })
-  expect season.plant(Row { middle: spot, axis: :east_west }) == :planted(1)
+  expect season.plant(StakeRow { middle: spot, axis: :east_west }) == :planted(1)
   _ = season.sleep()
   draw(edit frame, season, hour)
   expect frame.text().count("▌") + frame.text().count("▐") == 1

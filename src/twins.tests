@@ -146,7 +146,7 @@ fn play_both(seed: u32, edit seen: Seen) {
   twins.press(if twins.one.play.state.season.is_at_hut() { "qnz" } else { "qnzy" })
   twins.watch()
 
-  // These rows are never read, and the aim passes over tracks, stakes and untouched snow.
+  // These rows are never read, and the aim passes over footprints, stakes and untouched snow.
   twins.press("grk kl thhjj jjlr")
   twins.wander(edit rng, edit seen)
   twins.press("p ")

@@ -10,7 +10,7 @@ import ./guide
 import ./journal
 import ./routes
 import ./snow
-import ./stakes { Row }
+import ./stakes { StakeRow }
 import ./timelapse
 
 const screen_width = grid.width * chart.square_width
@@ -104,7 +104,7 @@ fn playing(edit state: App) {
   if ui.is_pressed(:char('q')) { state.mode = :confirming_quit }
 }
 
-fn aiming(edit state: App, row: Row) {
+fn aiming(edit state: App, row: StakeRow) {
   picture(
     state.season,
     (edit frame) => chart.draw_aim(edit frame, state.season, state.strains, row),
@@ -124,7 +124,7 @@ fn aiming(edit state: App, row: Row) {
   }
 
   if ui.is_pressed(:char('t')) {
-    state.mode = :aiming(Row { ..row, axis: grid.across(row.axis) })
+    state.mode = :aiming(StakeRow { ..row, axis: grid.across(row.axis) })
   }
 
   if ui.is_pressed(:char(' ')) or ui.is_pressed(:enter) {

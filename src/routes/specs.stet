@@ -52,7 +52,9 @@ spec fn may_take(step: Step, takes_calm: Bool) -> Bool {
 // Each new footprint is on the route, and each new reading is of one of its calm or lapsed steps.
 spec fn keeps_to(route: [Step], before: Game, after: Game) -> Bool {
   every spot: Spot {
-    (not after.tracks.has(spot) or before.tracks.has(spot) or route.any(step => step.onto == spot))
+    (not after.footprints.has(spot)
+        or before.footprints.has(spot)
+        or route.any(step => step.onto == spot))
       and (not after.probed.has(spot)
         or before.probed.has(spot)
         or route.any(step => step.onto == spot and step.footing is not :proven))
