@@ -12,6 +12,16 @@ const calm_stretch = 25.0
 // Stakes count toward a square's estimate from this many squares away.
 const reach = 4
 
+// A stake's weight in an estimate falls by a factor of e for each this much of its distance
+// squared.
+// So the nearest decide it: a stake counts 2/3 from one square away, 1/5 from two and 1/37 from
+// three.
+const weight_falloff = 2.5
+
+// Stakes cover an area if their weighted variance, in squares squared, is above this in every
+// direction. One row has none across it, and a second row at the edge of `reach` gives just enough.
+const least_variance = 0.02
+
 // The greatest stretch measured straight across this square, by a stake on each side of it.
 pub fn gap_growth(readings: Map<Spot, Drift>, spot: Spot) -> Int? {
   Axis.all
@@ -45,7 +55,7 @@ fn samples_around(readings: Map<Spot, Drift>, spot: Spot) -> List<Sample> {
     for dx in -reach..=reach {
       drift = readings.get(spot.offset(dx, dy) else continue) else continue
       (x, y) = (F64(dx), F64(dy))
-      weight = (-(x * x + y * y) / 2.5).exp()
+      weight = (-(x * x + y * y) / weight_falloff).exp()
       samples.push(Sample { x, y, east: F64(drift.east), south: F64(drift.south), weight })
     }
   }
@@ -66,8 +76,8 @@ fn covers_an_area(samples: [Sample]) -> Bool {
   xx = covariance(samples, s => s.x, s => s.x)
   yy = covariance(samples, s => s.y, s => s.y)
   xy = covariance(samples, s => s.x, s => s.y)
-  least_spread = (xx + yy) / 2.0 - ((xx - yy) / 2.0).hypot(xy)
-  least_spread > 0.02
+  narrowest = (xx + yy) / 2.0 - ((xx - yy) / 2.0).hypot(xy)
+  narrowest > least_variance
 }
 
 // How fast a value changes with each square east and south, by weighted least squares. Stakes in
