@@ -58,8 +58,9 @@ These are the ones that neither SPEC.md nor README.md gives.
   else the whole day. Only `y` sleeps, and `n` or Escape goes back to the map with the season as it was.
 
 ### Steps and the way home
-- A step is the first of these that fits when it would begin: barred, proven, calm or lapsed. It's
-  barred if it's into a hole, or onto a probed bridge that's too thin by then, and no route takes it.
+- A step is judged for the time at which it would begin. It's barred, and no route takes it, if it's
+  into a hole or onto a probed bridge that's too thin by then. Any other that isn't proven is calm if
+  the ice is shaded calm, or else lapsed if it's onto a footprint.
 - An unprobed footprint that isn't proven right now is `×`, even on calm ice, and keeps its shading or
   stake. On the last map, all footprints look alike.
 - The status line's ways home arrive by 20:00. If none is proven now, it says so, and gives the least

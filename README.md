@@ -1,31 +1,44 @@
 # Where the Ice Stretches
 
-A game for the terminal. You have five days to service four instruments on a glacier and get back
-to the hut, and fresh snow has hidden every crevasse. A probe tells you about one square, and takes
-an hour. Rows of stakes, left overnight, drift apart where the ice is stretching, which is where the
-crevasses are:
+This is a terminal game about finding a safe way over a glacier from evidence. You have five days to
+service four instruments and get back to the hut, and fresh snow has hidden every crevasse. A probe
+tells you the truth about one square, but it takes an hour. Rows of stakes, left overnight, tell you
+about a whole area, because they drift apart where the ice is stretching, and that's where the
+crevasses are.
+
+## A first survey and a first route
+You need the Stet toolchain, and a terminal of at least 80 by 24. Leave out `--seed 3` for a random glacier.
+
+    stet build
+    tmp/main --seed 3
+
+The game opens with a two-page guide. Press these keys in order, and the message under the map will
+start with the words in the last column.
+
+| Keys | What they do | What the screen then says |
+|-|-|-|
+| `Space` | close the guide | Fresh snow has hidden every crevasse. |
+| `r k k Space` | aim a row two squares north, and plant it | You plant 5 stakes, to be read at dawn. |
+| `k k k Space k k k Space r` | plant two more, three squares apart, and stop aiming | You're at the hut. |
+| `z Space` | sleep, and close the time-lapse of the stakes | Dawn. The night's frost has hardened the bridges. |
+| `k k k l k` | walk to the edge of the calm ice | |
+| `p Tab Tab Tab` | plan a route to the seismometer | To the seismometer: 10 steps, 9 calm and 0 lapsed, arriving at 07:15, or at 16:15 with probing. |
+| `c` | walk it, trusting the calm ice | You've reached the seismometer. Press e to service it. |
+| `e` | service it | The seismometer is running again. |
+| `p Space` | follow your footprints home | You're at the hut. |
+
+This walk chances five squares that aren't calm and nine that are. They all hold on this glacier, but on
+another you'd be wise to probe. Here is the map around the northern row of stakes, at dawn on day 2:
 
     │ │ │ │ ? . . . . . . S!
     │ │¶++│¶+2.¶--.¶-4.¶.
     │ │ │ │ ? . . . . . .
 
-The figure between two stakes (`¶`) is how many centimeters their gap grew. Hatching shows which way
-crevasses should run, `.` is calm ice, and `?` is unsure. A stake, a footprint (`•`) or a probe's
-mark (`o`) shares its square with that shading. Where there's no room, aim at the square to be told it.
-Snow bridges soften from noon, so the way that you came may not take you home. A footprint is
-proven while a bridge needs no more snow than when you stepped there, on any day. At other hours it
-has lapsed (`×`). The status line gives the quickest proven way home, and the last minute at which any
-proven way could start.
+`S!` is the seismometer, waiting to be serviced. The figure between two stakes (`¶`) is how many
+centimeters their gap grew, and `++` or `--` is 10 or more. Hatching marks stretching ice, and shows which
+way its crevasses should run. `.` is calm ice, and `?` is unsure.
 
-## Playing
-
-    stet build
-    tmp/main             # a random glacier
-    tmp/main --seed 3    # the same one each time
-
-It needs a terminal of at least 80 by 24, and opens with a two-page guide. With fewer than 256
-colors, or with `NO_COLOR` set, it's drawn without any. The last map then shows the crevasses, but
-not which ice stretches.
+## How to play
 
 | Key | Action | Time |
 |-|-|-|
@@ -41,16 +54,33 @@ not which ice stretches.
 | `v` | watch the stakes drift again | |
 | `?`, `q` | the guide, and quit | |
 
-A good start is to plant rows three squares apart, between the hut and the instruments.
+**The season.** A day runs from 06:00 to 20:00. You win by stepping into the hut with every instrument
+serviced. You lose by a second fall, a second night away from the hut, or the end of day 5.
 
-The planner draws the route with the fewest lapsed steps (`→×`), then the fewest calm ones (`→.`), then
-the fewest steps. The rest are proven (`→=`). It crosses no other ice, which is yours to judge.
+**Stakes.** You have 30, and your rope reaches 12 squares to plant or gather them. A row has five, two
+squares apart. A good start is to plant rows three squares apart, between the hut and the instruments.
 
-If a route has calm or lapsed steps, the planner also says when `o` would arrive, or that there isn't
-the light to probe it all. Probing makes the later steps later, so `o` stops short of a bridge that won't
-hold by then, and before a footprint that was drawn as proven but has lapsed meanwhile. If your own
-notes and footprints already show such a stop, the planner gives its time in place of the arrival. When `o`
-arrives on a square that it has just probed, it gives that reading.
+**Snow bridges.** The snow over a crevasse holds you if it's thick enough. It needs 40 cm before noon, 50
+from noon, and 10 more each hour, up to 80, so the way that you came may not take you home. A fall takes
+two hours, or the rest of the light, and leaves a hole that can't be crossed or probed.
+
+**Proven steps.** A step is proven if it's onto the hut, an instrument, or a probed square that will
+hold. A footprint (`•`) is proven too, while a bridge needs no more snow than it did at one of your steps
+there, on any day. At other hours it has lapsed (`×`). Away from the hut, the status line gives the quickest
+proven way home, and the last minute at which any proven way could start.
+
+**The planner.** It draws the route with the fewest lapsed steps (`→×`), then the fewest calm ones (`→.`),
+then the fewest steps. The rest are proven (`→=`). It crosses no other ice, which is yours to judge. Space
+and `c` stop before the first step that they don't take, and a fall or the season's end stops any walk.
+
+Probing makes the later steps later, so `o` stops short of a bridge that won't hold by then, or of a
+footprint that has lapsed meanwhile. For a route with calm or lapsed steps, the planner says when `o` would
+arrive, or that there isn't the light. If what you know already shows such a stop, it gives that time instead.
+
+**Marks and colors.** A stake, a footprint or a probe's mark (`o`) shares its square with the shading.
+Where there's no room, aim at the square to be told it. With fewer than 256 colors, or with `NO_COLOR`
+set, the game is drawn without any. The last map, which shows the glacier without its snow, then has the
+crevasses, but not which ice stretches.
 
 ## How far to trust calm ice
 Calm ice beyond the outermost stakes looks the same as calm ice among them, but with rows three squares
@@ -77,57 +107,38 @@ In each, more than 1 in 4 hatched squares hide a crevasse. These are averages ov
 glacier can be far worse.
 
 ## What's proved
-These are about the rules and the hidden glacier. Nothing is proved about the keys or the screen,
-including the shading and the way home on the status line.
-- Every crevasse lies in ice that's stretched to breaking, at right angles to the direction of
-  greatest stretch, of the four that the map has. The ice on its two sides drifts apart. No action
-  changes the glacier.
-- Every stake reading is the drift of that same flow. Only a stake that has stood until the next
-  dawn gives one, every standing stake has one by then, and no reading is lost.
-- The stakes on the sledge and in the ice always add up to 30, and none ever stands in a hole. Only
-  planting, gathering and a fall move them. Planting fills the row's unmeasured ice within 12
-  squares, leaving out holes, until the sledge is empty, and nowhere else. Gathering takes exactly
-  the read stakes within 12 squares. A fall puts the stake that stood on that bridge back on the
-  sledge, and no other. If there's something to do, planting is accepted with ten minutes of light
-  left, and gathering with an hour.
-- A probe reports the square's true snow thickness, and whether a crevasse is under it, and that
-  reading is kept. Any new square of ice beside you can be probed while there's light for it,
-  except a hole that you fell through, which never has a reading.
-- A step ends in a fall exactly when it's onto a bridge that's too thin for the hour, and never on a
-  square that you've probed. Nothing else does. A bridge needs 40 cm before noon, 50 from noon, and
-  10 more each hour, up to 80. A step onto ice that would hold, and isn't a hole, is never refused
-  while there's light.
-- A step that's called proven never ends in a fall. No crevasse lies under the hut or an instrument,
-  and a bridge under a footprint has at least the snow that it needed then.
-- A planned route joins up from you to the cursor, and arrives by 20:00. Each step is judged for the
-  time at which it would begin. It's only tested that calm and lapsed steps are rightly named, and
-  that the best route is found if there is one.
-- Following a route (Space or `c`) leaves the season exactly as the same steps by hand would. Space
-  takes only the proven steps, and never ends in a fall. `c` takes the calm ones too. Both go on until
-  a step of another kind, a fall, or the end of the route or the season. That `c` goes no further
-  after a fall is only tested.
-- Probing along a route (`o`) never ends in a fall, never leaves the route, and probes only its calm
-  and lapsed steps. It leaves the season exactly as the same probes and steps by hand would. It stops
-  early only at the season's end, or before a step that isn't proven by the time it gets there.
-  Otherwise it arrives at the time that the planner works out: five minutes a step, and an hour a
-  probe. That it starts only if there's the light is only tested.
-- When the planner works out an arrival with probing, `o` keeps it, unless one of its own probes finds
-  a bridge that won't hold, or the season ends. The planner withholds that arrival only if it's after
-  20:00, or a step that's drawn as proven won't be by then, and it finds the first such step's time.
-  That `o` really stops at that time is only tested.
-- Each job takes the time in the table above, and a refused one changes nothing. A fall takes two
-  hours, or the rest of the light.
-- Just four things end the season: a second fall, a second night away from the hut, the end of day 5,
-  and stepping into the hut with every instrument serviced, each at its own site. No action is
-  accepted after that.
-- Every glacier that's made has its four instruments on ice that can't crack, at least 15 steps from
-  the hut. Each has a route of at most 40 steps that holds all day and crosses at most four squares
-  of stretching ice.
+The compiler proves these for every glacier and every way of playing. They're about the rules, and
+nothing is proved about the keys or what's drawn.
+
+**The glacier**
+- Every crevasse lies in ice that's stretched to breaking, and runs across the greatest stretch of the
+  map's four directions. No action changes the glacier.
+- Each instrument stands on ice that can't crack, at least 15 steps from the hut. It has a route of at
+  most 40 steps that holds all day and crosses at most four squares of stretching ice.
 - An action tells you nothing of the hidden ice but the snow that you probe or fall through, whether
-  your step holds, and the drift under your stakes at dawn. That's proved for walking, probing,
-  planting, gathering, servicing and sleeping. Whether a step is proven or barred, and how long a
-  footprint lasts, depend only on what you've already found out. The whole glacier is given to the
-  last map only once the season is over.
+  your step holds, and the drift under your stakes at dawn.
+
+**Stakes and probes**
+- A stake's reading is the drift of the flow that opened the crevasses. It comes only after a night on
+  the ice, and is never lost.
+- The stakes on the sledge and in the ice always add up to 30, and none stands in a hole. Only planting,
+  gathering and a fall move them.
+- A probe reports the square's true snow thickness, and whether a crevasse is under it.
+
+**Steps and days**
+- A step ends in a fall exactly when it's onto a bridge that's too thin for the hour. A step that's
+  proven, or onto a square that you've probed, never does.
+- Each job takes the time in the table of keys, and a refused one changes nothing.
+- The season ends in just the four ways given above, and only then is the glacier revealed.
+
+**Routes**
+- A planned route joins up from you to the cursor, and arrives by 20:00.
+- Following a route leaves the season exactly as the same probes and steps by hand would.
+- Space and `o` never end in a fall. `o` never leaves the route, and probes only its calm and lapsed steps.
+- `o` keeps the arrival that the planner works out, unless one of its own probes finds a bridge that
+  won't hold, or the season ends.
+
+`stet prove --list-claims` lists every claim, with the finer points that are left out here.
 
 ## What's checked as it runs
 The proofs don't rule out these faults, so the game checks for each every time, and panics if it finds
@@ -135,28 +146,29 @@ one: a stake that's planted twice, or from an empty sledge, or found off the ice
 the stretched ice; a flow that doesn't settle; and a planned step or probe that's refused.
 
 ## What's only tested
+**The glacier and the balance**
 - The flow behaves like ice: it stretches above an icefall, and shears along the walls.
-- A seed gives a glacier at all, since unfair ones are thrown away until one is fair. It has
-  crevasses, each at least two squares long, and no two share a side.
-- Walking an instrument's route, servicing it and coming back fits in a day, without a fall.
-- Each step is of the right kind, a route is the best that there is, and the way home has the right
-  minutes and last start. They're compared with a slow model, at many hours on real glaciers.
-- A row is five stakes, two squares apart.
-- The time-lapse never says that ice is calm, since it can't show a slight or sideways pull.
-- The shading is an estimate, and calm ice isn't safe ice. The figures are under "How far to trust
-  calm ice".
-- Stakes pay. A simple computer player wins about half of its seasons with them, and few by probing
-  or luck alone. The test plays 20 glaciers.
-- The screen gives nothing else away. The same keys, on two glaciers that differ under the snow, give
-  the same characters and colors on the map, in the messages, on the status line, while aiming or
-  planning, after probing along a route, and in the time-lapse.
-- The screen is faithful: the hatching runs the right way, the readings and the time-lapse have the
-  right size and direction, no stake drifts off the screen, a probed bridge has the right
-  thickness, color and outlook, and the last map shows the crevasses that you walked over.
-- Without colors, you can learn any shading that a player with colors can, except on the last map.
-  A lone mark shows it, and aiming names it, along with the readings, at 80 by 24.
-- Lapsed footprints, and the three kinds of step, have characters of their own.
-- No mark is drawn in its background's color, whether the terminal has 16 colors or 256.
-- The keys, and the screen's advice on which to press, how far apart to plant and how far to trust
-  calm ice. Near dusk, a refusal doesn't advise a night out while the status line's minutes to the hut
-  still fit, and a stop on a route advises a probe only if there's the light to go on after it.
+- Each seed gives a glacier, though unfair ones are thrown away until one is fair. It has crevasses,
+  each at least two squares long, and no two share a side.
+- Walking to an instrument, servicing it and coming back fits in a day, without a fall.
+- A row is five stakes, two squares apart, and calm ice meets the limits that are given for it above.
+- Stakes pay. Over 20 glaciers, a simple computer player wins about half of its seasons with them, and
+  few by probing or luck alone.
+
+**Routes**
+- Calm and lapsed steps are rightly named, the best route is found if there is one, and the way home has
+  the right minutes and last start. These are compared with a slow model, at many hours on real glaciers.
+- `c` goes no further after a fall. `o` starts only if there's the light, and stops at the time that the
+  planner warned of, unless one of its own probes stops it sooner.
+
+**The keys and the screen**
+- The screen gives nothing away. The same keys, on two glaciers that differ under the snow, give the
+  same characters and colors until the season is over.
+- The screen is faithful. The hatching, the readings, the probed bridges, the time-lapse and the last map
+  show what they should. The time-lapse never calls ice calm, since it can't show a slight or sideways pull.
+- Without colors, you can learn any shading that a player with colors can, except on the last map, and
+  tell lapsed footprints and the three kinds of step apart. No mark is drawn in its background's color.
+- The keys do what this page says, everything fits at 80 by 24, and the advice can be followed, even
+  near dusk. The example above is played as it's written.
+
+`stet prove` checks the proofs, and `stet test --scripts` runs the tests.
