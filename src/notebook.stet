@@ -12,10 +12,8 @@ const calm_stretch = 25.0
 // Stakes count toward a square's estimate from this many squares away.
 const reach = 4
 
-// A stake's weight in an estimate falls by a factor of e for each this much of its distance
-// squared.
-// So the nearest decide it: a stake counts 2/3 from one square away, 1/5 from two and 1/37 from
-// three.
+// How fast a stake's weight falls with its distance. The stretch changes from square to square, so
+// the nearest stakes decide: one counts 2/3 from a square away, 1/5 from two and 1/37 from three.
 const weight_falloff = 2.5
 
 // Stakes cover an area if their weighted variance, in squares squared, is above this in every

@@ -13,6 +13,7 @@ spec fn joins_up(start: Spot, steps: [Step]) -> Bool {
   }
 }
 
+// No route is shorter than the estimate, which allows for no detours.
 proof fn no_shortcut(start: Spot, steps: [Step]) {
   require joins_up(start, steps)
   claim start.steps_to(end_of(start, steps)) <= steps.size

@@ -28,8 +28,7 @@ pub fn way_home(season: Game) -> WayHome {
   :proven(minutes: quickest.size * day.step_time, leave_by: season.time + spare)
 }
 
-// This needs no search, since a proven way always ends by dusk and is never quicker than the
-// estimate.
+// This needs no search. `way_home` claims that it agrees with the status line all the same.
 pub fn has_light_to_walk_home(season: Game) -> Bool {
   not season.is_at_hut() and season.time + least_minutes_home(season) <= day.dusk
 }
